@@ -1,0 +1,2 @@
+# runstats
+Mergeable running statistics: the mean, variance, skewness, covariance and fitted line of a stream, in constant space.

@@ -1,0 +1,27 @@
+// What a summary says when it can't do as it's asked.
+
+// Why a summary didn't take something in. It's then left as it was.
+pub type Refusal =
+  | not_finite  // The measurement is a NaN or an infinity.
+  | too_many    // The count wouldn't fit in an Int.
+
+pub Refusal is Shown {
+  fn text(self) -> Text {
+    match self {
+      :not_finite => "the measurement isn't a finite number"
+      :too_many => "a summary can't count more than {Int.max_value()} measurements"
+    }
+  }
+}
+
+// Why a statistic has no value.
+pub type NoAnswer =
+  | too_few  // It's undefined until there are more measurements.
+
+pub NoAnswer is Shown {
+  fn text(self) -> Text {
+    match self {
+      :too_few => "undefined, as there are too few measurements"
+    }
+  }
+}

@@ -1,0 +1,21 @@
+// A number with about twice the digits of an F64, for a running mean.
+//
+// Near 1e15, an F64 moves in steps of 0.125. A mean that was kept in one would ignore smaller
+// corrections, and each deviation from it would be off by as much.
+
+// The number is head + tail, and head is the nearest F64 to it.
+pub data Wide { head: F64 = 0.0, tail: F64 = 0.0 }
+
+pub fn Wide.plus(self, step: F64) -> Wide {
+  // This is Knuth's two-sum, which recovers what the addition rounded off. Don't simplify it.
+  rest = @tail + step
+  head = @head + rest
+  added = head - @head
+  Wide { head, tail: (@head - (head - added)) + (rest - added) }
+}
+
+// The heads go first, since they subtract exactly when the two numbers are close.
+pub fn Wide.minus(self, other: Wide) -> F64 { (@head - other.head) + (@tail - other.tail) }
+
+// The factor should be a power of two, so that nothing is rounded.
+pub fn Wide.times(self, factor: F64) -> Wide { Wide { head: @head * factor, tail: @tail * factor } }

@@ -1,0 +1,50 @@
+// The textbook two-pass formulas, in exact arithmetic. They share nothing with the package.
+
+import big { Integer }
+
+// Every F64 is a whole number of 2^-1074ths. The extra bits keep square roots precise.
+const fraction_bits = 1200
+
+// Each deviation from the mean is multiplied by the count, which keeps it whole.
+pub type Column { count: Int, total: Integer, deviations: List<Integer> }
+
+pub fn Column.new(values: [F64]) -> Column {
+  wholes = values.map(to_whole)
+  total = add_up(wholes)
+  deviations = wholes.map(whole => whole.mul_int(values.size).sub(total))
+  Column { count: values.size, total, deviations }
+}
+
+pub fn Column.mean(self) -> F64 { quotient(@total, @denominator()) }
+
+// The root mean square of the deviations, which says how much rounding to allow.
+pub fn Column.spread(self) -> F64 { quotient(root(@power_sum(2), @count), @denominator()) }
+
+fn Column.power_sum(self, power: Size) -> Integer { add_up(@deviations.map(d => d.pow(power))) }
+
+fn Column.denominator(self) -> Integer { Integer.from_int(@count).shl(fraction_bits) }
+
+fn to_whole(value: F64) -> Integer {
+  (fraction, exponent) = value.frexp()
+  digits = Integer.from_float(fraction.ldexp(53)) else panic("the value is finite")
+  digits.shl(Size(exponent - 53 + fraction_bits))
+}
+
+fn add_up(terms: [Integer]) -> Integer {
+  var total = Integer.from_int(0)
+  for term in terms { total = total.add(term) }
+  total
+}
+
+// Returns the square root of top / bottom.
+fn root(top: Integer, bottom: Int) -> Integer {
+  division = top.div_rem_floor(Integer.from_int(bottom)) else panic("the divisor isn't zero")
+  division.quotient.magnitude.sqrt().to_integer()
+}
+
+// Rounds once, to an infinity if the quotient is too large.
+fn quotient(top: Integer, bottom: Integer) -> F64 {
+  require bottom.sign() > 0
+
+  top.divide_to_float(bottom) else (F64(top.sign()) * F64.infinity())
+}

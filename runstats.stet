@@ -8,5 +8,6 @@ import ./src/summary
 pub type Count = summary.Count
 
 pub type Summary = summary.Summary
+pub type Form = summary.Form
 pub type Refusal = problems.Refusal
 pub type NoAnswer = problems.NoAnswer

@@ -16,12 +16,20 @@ pub Refusal is Shown {
 
 // Why a statistic has no value.
 pub type NoAnswer =
-  | too_few  // It's undefined until there are more measurements.
+  | too_few    // It's undefined until there are more measurements.
+  | too_large  // It's defined, but beyond the range of an F64.
 
 pub NoAnswer is Shown {
   fn text(self) -> Text {
     match self {
       :too_few => "undefined, as there are too few measurements"
+      :too_large => "too large for an F64"
     }
   }
+}
+
+// Keeps an answer that overflowed from reaching the caller.
+pub fn in_range(answer: F64) -> F64 fails NoAnswer {
+  if not answer.is_finite() { fail :too_large }
+  answer
 }

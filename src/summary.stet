@@ -4,16 +4,33 @@
 // that unit every measurement is between -2 and 2, so a square or a cube can't overflow, and only
 // underflows if it's too small to matter. Changing the unit by a power of two loses no digits.
 
-import ./problems { NoAnswer, Refusal }
+import ./problems { NoAnswer, Refusal, in_range }
 import ./wide { Wide }
 
 pub type Count = Int where it >= 0
+
+// Whether the measurements are all that there are, or a sample that stands for a larger population.
+pub type Form = population | sample
+
+// Returns what a sum of squares or products is divided by.
+internal fn Form.divisor(self, count: Count) -> F64 fails NoAnswer {
+  degrees_of_freedom = match self {
+    :population => count
+    :sample => count - 1
+  }
+
+  if degrees_of_freedom < 1 { fail :too_few }
+  F64(degrees_of_freedom)
+}
 
 pub type Summary {
   pub readonly count: Count = 0,
   lowest: F64 = 0.0,
   highest: F64 = 0.0,
-  center: Wide = Wide {},  // The mean, in the summary's unit.
+
+  // The rest are in the summary's unit.
+  center: Wide = Wide {},  // The mean.
+  squares: F64 = 0.0,      // The sum of the squared deviations from it.
 }
 
 // Returns the summary of no measurements.
@@ -28,6 +45,17 @@ pub fn Summary.add(edit self, value: F64) fails Refusal {
 pub fn Summary.mean(self) -> F64 fails NoAnswer {
   if @count == 0 { fail :too_few }
   @center.head * @unit()
+}
+
+// Divides by n for a population, and by n - 1 for a sample, which needs two measurements.
+pub fn Summary.variance(self, form: Form) -> F64 fails NoAnswer {
+  // The unit is applied twice, since its square may be out of range when the answer isn't.
+  in_range(@squares / form.divisor(@count) * @unit() * @unit())
+}
+
+// The square root of the variance. It's accurate even if the variance is out of an F64's range.
+pub fn Summary.standard_deviation(self, form: Form) -> F64 fails NoAnswer {
+  in_range((@squares / form.divisor(@count)).sqrt() * @unit())
 }
 
 fn Summary.refusal(self, value: F64) -> Refusal? {
@@ -46,7 +74,9 @@ fn Summary.update(edit self, value: F64) {
   @widen(value, value)
   @count += 1
   gap = Wide { head: value / @unit() }.minus(@center)
-  @center = @center.plus(gap / F64(@count))
+  step = gap / F64(@count)
+  @squares += gap * step * F64(@count - 1)
+  @center = @center.plus(step)
 }
 
 // Stretches the range to cover `lowest` and `highest`, and converts to the unit for that range.
@@ -56,7 +86,9 @@ fn Summary.widen(edit self, lowest: F64, highest: F64) {
   old_unit = @unit()
   @lowest = min(@lowest, lowest)
   @highest = max(@highest, highest)
-  @center = @center.times(old_unit / @unit())
+  ratio = old_unit / @unit()
+  @center = @center.times(ratio)
+  @squares = @squares * ratio * ratio
 }
 
 // Returns the largest magnitude so far, rounded down to a power of two by dropping its fraction.

@@ -1,6 +1,6 @@
 // Compares what a summary reports with the textbook's answers.
 
-import runstats { Summary }
+import runstats { Form, NoAnswer, Summary }
 import ./textbook { Column }
 
 // The error that's allowed, as a share of the statistic's natural size.
@@ -14,19 +14,45 @@ pub fn summarize(values: [F64]) -> Summary {
 
 pub fn check_summary(summary: Summary, values: [F64]) {
   expect summary.count == values.size
+  column = Column(values)
   if values.is_empty() {
     expect summary.mean() fails :too_few
+  } else {
+    check_close(() => summary.mean(), column.mean(), column.standard_deviation(:population))
+    expect values.any(value => value <= summary.mean())
+    expect values.any(value => value >= summary.mean())
+  }
+
+  for form in Form.all { check_spread(summary, column, form) }
+}
+
+fn check_spread(summary: Summary, column: Column, form: Form) {
+  if summary.count < (if form == :sample { 2 } else { 1 }) {
+    expect summary.variance(form) fails :too_few
+    expect summary.standard_deviation(form) fails :too_few
     return
   }
 
-  column = Column(values)
-  check_close(summary.mean(), column.mean(), column.spread())
-  expect values.any(value => value <= summary.mean())
-  expect values.any(value => value >= summary.mean())
+  variance = column.variance(form)
+  check_close(() => summary.variance(form), variance, saturated(variance))
+  deviation = column.standard_deviation(form)
+  check_close(() => summary.standard_deviation(form), deviation, saturated(deviation))
 }
 
-// Allows an error in proportion to `size`, and one more in the answer's last place.
-fn check_close(actual: F64, exact: F64, size: F64) {
-  last_place = max(exact.abs() * F64.epsilon(), 5e-324)
-  expect actual.is_near(exact, tolerance * size + last_place)
+// Allows an error in proportion to `size`, and one more in the answer's last place. Only an answer
+// that is that close to overflowing may be reported as too large.
+fn check_close(statistic: fn() -> F64 fails NoAnswer, exact: F64, size: F64) {
+  expected = saturated(exact)
+  allowed = tolerance * size + max(expected.abs() * F64.epsilon(), 5e-324)
+  actual = statistic() catch reason {
+    expect reason == :too_large
+    expect expected.abs() >= F64.max_value() - allowed
+    return
+  }
+
+  expect actual.is_finite()
+  expect actual.is_near(expected, allowed)
 }
+
+// Brings an infinity in to the largest F64, so that it can be compared within a tolerance.
+fn saturated(exact: F64) -> F64 { exact.clamp(-F64.max_value(), F64.max_value()) }

@@ -2,9 +2,39 @@ import runstats { Summary }
 import ./checks { check_summary, summarize }
 import ./streams { Length, Shape, stream }
 
-expect summarize([2.0, 4.0, 4.0, 4.0, 5.0, 5.0, 7.0, 9.0]).mean() == 5.0
 expect summarize([F64.max_value(), -F64.max_value()]).mean() == 0.0
 expect Summary().mean() fails :too_few
+
+test "a worked example" {
+  summary = summarize([2.0, 4.0, 4.0, 4.0, 5.0, 5.0, 7.0, 9.0])
+  expect summary.mean() == 5.0
+  expect summary.variance(:population).is_near(4.0, 1e-15)
+  expect summary.variance(:sample).is_near(32.0 / 7.0, 1e-15)
+  expect summary.standard_deviation(:population).is_near(2.0, 1e-15)
+}
+
+test "a large offset doesn't disturb the variance" {
+  offset = each(0.0, 1e9, 1e15, -4e15)
+  summary = summarize([4.0, 7.0, 13.0, 16.0].map(value => value + offset))
+  expect summary.variance(:sample) == 30.0
+}
+
+test "equal values have a variance of exactly zero" {
+  value = each(0.0, 0.1, -1e-320, F64.max_value())
+  summary = summarize(List.filled(1000, value))
+  expect summary.mean() == value
+  expect summary.variance(:sample) == 0.0
+}
+
+test "the standard deviation survives where the variance is out of range" {
+  huge = summarize([-1e200, 1e200])
+  expect huge.variance(:population) fails :too_large
+  expect huge.standard_deviation(:population) == 1e200
+
+  tiny = summarize([-1e-200, 1e-200])
+  expect tiny.variance(:population) == 0.0
+  expect tiny.standard_deviation(:population) == 1e-200
+}
 
 test "a NaN or an infinity is refused, and changes nothing" {
   before = summarize(each([1.0, 2.0][..0], [1.0, 2.0][..]))

@@ -1,6 +1,7 @@
 // The textbook two-pass formulas, in exact arithmetic. They share nothing with the package.
 
 import big { Integer }
+import runstats { Form }
 
 // Every F64 is a whole number of 2^-1074ths. The extra bits keep square roots precise.
 const fraction_bits = 1200
@@ -17,8 +18,17 @@ pub fn Column.new(values: [F64]) -> Column {
 
 pub fn Column.mean(self) -> F64 { quotient(@total, @denominator()) }
 
-// The root mean square of the deviations, which says how much rounding to allow.
-pub fn Column.spread(self) -> F64 { quotient(root(@power_sum(2), @count), @denominator()) }
+pub fn Column.variance(self, form: Form) -> F64 {
+  quotient(@power_sum(2), @denominator().pow(2).mul_int(@divisor(form)))
+}
+
+pub fn Column.standard_deviation(self, form: Form) -> F64 {
+  quotient(root(@power_sum(2), @divisor(form)), @denominator())
+}
+
+fn Column.divisor(self, form: Form) -> Int {
+  if form == :sample { @count - 1 } else { @count }
+}
 
 fn Column.power_sum(self, power: Size) -> Integer { add_up(@deviations.map(d => d.pow(power))) }
 

@@ -17,12 +17,14 @@ pub Refusal is Shown {
 // Why a statistic has no value.
 pub type NoAnswer =
   | too_few    // It's undefined until there are more measurements.
+  | no_spread  // It's undefined because the measurements are all the same.
   | too_large  // It's defined, but beyond the range of an F64.
 
 pub NoAnswer is Shown {
   fn text(self) -> Text {
     match self {
       :too_few => "undefined, as there are too few measurements"
+      :no_spread => "undefined, as the measurements are all the same"
       :too_large => "too large for an F64"
     }
   }

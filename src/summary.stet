@@ -31,6 +31,7 @@ pub type Summary {
   // The rest are in the summary's unit.
   center: Wide = Wide {},  // The mean.
   squares: F64 = 0.0,      // The sum of the squared deviations from it.
+  cubes: F64 = 0.0,        // The sum of the cubed ones.
 }
 
 // Returns the summary of no measurements.
@@ -58,13 +59,30 @@ pub fn Summary.standard_deviation(self, form: Form) -> F64 fails NoAnswer {
   in_range((@squares / form.divisor(@count)).sqrt() * @unit())
 }
 
+// Is positive if the longer tail is on the high side. The population form is the Fisher-Pearson
+// coefficient g1, and needs two measurements. The sample form is the adjusted G1, and needs three.
+pub fn Summary.skewness(self, form: Form) -> F64 fails NoAnswer {
+  if @count < (if form == :sample { 3 } else { 2 }) { fail :too_few }
+  if not @has_spread() { fail :no_spread }
+
+  n = F64(@count)
+  skewness = @cubes / @squares * (n / @squares).sqrt()
+  in_range(match form {
+    :population => skewness
+    :sample => skewness * (n * (n - 1.0)).sqrt() / (n - 2.0)
+  })
+}
+
+// The range is never rounded, so this tells equal measurements from close ones with no tolerance.
+internal fn Summary.has_spread(self) -> Bool { @lowest < @highest }
+
 fn Summary.refusal(self, value: F64) -> Refusal? {
   if not value.is_finite() { return :not_finite }
   if @count == Int.max_value() { return :too_many }
   none
 }
 
-// This is Welford's update.
+// This is Welford's update, with Terriberry's term for the cubes.
 fn Summary.update(edit self, value: F64) {
   if @count == 0 {
     @lowest = value
@@ -75,7 +93,9 @@ fn Summary.update(edit self, value: F64) {
   @count += 1
   gap = Wide { head: value / @unit() }.minus(@center)
   step = gap / F64(@count)
-  @squares += gap * step * F64(@count - 1)
+  growth = gap * step * F64(@count - 1)
+  @cubes += growth * step * F64(@count - 2) - 3.0 * step * @squares
+  @squares += growth
   @center = @center.plus(step)
 }
 
@@ -89,6 +109,7 @@ fn Summary.widen(edit self, lowest: F64, highest: F64) {
   ratio = old_unit / @unit()
   @center = @center.times(ratio)
   @squares = @squares * ratio * ratio
+  @cubes = @cubes * ratio * ratio * ratio
 }
 
 // Returns the largest magnitude so far, rounded down to a power of two by dropping its fraction.

@@ -23,7 +23,10 @@ pub fn check_summary(summary: Summary, values: [F64]) {
     expect values.any(value => value >= summary.mean())
   }
 
-  for form in Form.all { check_spread(summary, column, form) }
+  for form in Form.all {
+    check_spread(summary, column, form)
+    check_skewness(summary, column, form)
+  }
 }
 
 fn check_spread(summary: Summary, column: Column, form: Form) {
@@ -37,6 +40,17 @@ fn check_spread(summary: Summary, column: Column, form: Form) {
   check_close(() => summary.variance(form), variance, saturated(variance))
   deviation = column.standard_deviation(form)
   check_close(() => summary.standard_deviation(form), deviation, saturated(deviation))
+}
+
+fn check_skewness(summary: Summary, column: Column, form: Form) {
+  if summary.count < (if form == :sample { 3 } else { 2 }) {
+    expect summary.skewness(form) fails :too_few
+  } else if column.is_constant() {
+    expect summary.skewness(form) fails :no_spread
+  } else {
+    skewness = column.skewness(form)
+    check_close(() => summary.skewness(form), skewness, 1.0 + skewness.abs())
+  }
 }
 
 // Allows an error in proportion to `size`, and one more in the answer's last place. Only an answer

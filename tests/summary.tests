@@ -1,4 +1,4 @@
-import runstats { Summary }
+import runstats { Form, Summary }
 import ./checks { check_summary, summarize }
 import ./streams { Length, Shape, stream }
 
@@ -11,6 +11,8 @@ test "a worked example" {
   expect summary.variance(:population).is_near(4.0, 1e-15)
   expect summary.variance(:sample).is_near(32.0 / 7.0, 1e-15)
   expect summary.standard_deviation(:population).is_near(2.0, 1e-15)
+  expect summary.skewness(:population).is_near(0.65625, 1e-15)
+  expect summary.skewness(:sample).is_near(0.8184875533567997, 1e-15)
 }
 
 test "a large offset doesn't disturb the variance" {
@@ -19,11 +21,12 @@ test "a large offset doesn't disturb the variance" {
   expect summary.variance(:sample) == 30.0
 }
 
-test "equal values have a variance of exactly zero" {
+test "equal values have a variance of exactly zero, and no skewness" {
   value = each(0.0, 0.1, -1e-320, F64.max_value())
   summary = summarize(List.filled(1000, value))
   expect summary.mean() == value
   expect summary.variance(:sample) == 0.0
+  expect summary.skewness(each(Form.all)) fails :no_spread
 }
 
 test "the standard deviation survives where the variance is out of range" {
@@ -34,6 +37,12 @@ test "the standard deviation survives where the variance is out of range" {
   tiny = summarize([-1e-200, 1e-200])
   expect tiny.variance(:population) == 0.0
   expect tiny.standard_deviation(:population) == 1e-200
+}
+
+test "skewness doesn't depend on the scale" {
+  scale = each(5e-324, 1e-150, 1e150, 1e307)
+  summary = summarize([2.0, 4.0, 4.0, 4.0, 5.0, 5.0, 7.0, 9.0].map(value => value * scale))
+  expect summary.skewness(:population).is_near(0.65625, 1e-14)
 }
 
 test "a NaN or an infinity is refused, and changes nothing" {

@@ -26,6 +26,17 @@ pub fn Column.standard_deviation(self, form: Form) -> F64 {
   quotient(root(@power_sum(2), @divisor(form)), @denominator())
 }
 
+pub fn Column.skewness(self, form: Form) -> F64 {
+  // The root is taken last, of m3^2 / m2^3, since the moments themselves may not fit in an F64.
+  cubes = @power_sum(3)
+  square = quotient(cubes.pow(2).mul_int(@count), @power_sum(2).pow(3))
+  plain = F64(cubes.sign()) * square.sqrt()
+  if form == :population { return plain }
+  plain * F64(@count * (@count - 1)).sqrt() / F64(@count - 2)
+}
+
+pub fn Column.is_constant(self) -> Bool { @deviations.all(d => d.is_zero()) }
+
 fn Column.divisor(self, form: Form) -> Int {
   if form == :sample { @count - 1 } else { @count }
 }

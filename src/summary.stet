@@ -43,6 +43,20 @@ pub fn Summary.add(edit self, value: F64) fails Refusal {
   @update(value)
 }
 
+// Takes in all that another summary stands for, in constant time.
+pub fn Summary.merge(edit self, other: Summary) fails Refusal {
+  if other.count > Int.max_value() - @count { fail :too_many }
+  if other.count == 0 { return }
+
+  self = if @count == 0 {
+    other
+  } else if @order() >= other.order() {
+    combine(self, other)
+  } else {
+    combine(other, self)
+  }
+}
+
 pub fn Summary.mean(self) -> F64 fails NoAnswer {
   if @count == 0 { fail :too_few }
   @center.head * @unit()
@@ -97,6 +111,47 @@ fn Summary.update(edit self, value: F64) {
   @cubes += growth * step * F64(@count - 2) - 3.0 * step * @squares
   @squares += growth
   @center = @center.plus(step)
+}
+
+// A merge starts from the summary with more measurements, whose mean has less far to move. The
+// other fields break a tie, so that it rounds the same way whichever is merged into the other.
+internal fn Summary.order(self) -> (Int, u64, u64, u64, u64, u64, u64) {
+  (
+    @count,
+    @lowest.bits(),
+    @highest.bits(),
+    @center.head.bits(),
+    @center.tail.bits(),
+    @squares.bits(),
+    @cubes.bits(),
+  )
+}
+
+// This is Chan, Golub and LeVeque's pairwise update, with Terriberry's term for the cubes.
+internal fn combine(larger: Summary, smaller: Summary) -> Summary {
+  require larger.count >= smaller.count >= 1, larger.count <= Int.max_value() - smaller.count
+
+  a = larger.widened_for(smaller)
+  b = smaller.widened_for(larger)
+  count = a.count + b.count
+  gap = b.center.minus(a.center)
+  step = gap / F64(count)
+  growth = gap * step * F64(a.count) * F64(b.count)
+  imbalance = F64(a.count) * b.squares - F64(b.count) * a.squares
+  Summary {
+    ..a,
+    count,
+    center: a.center.plus(step * F64(b.count)),
+    squares: a.squares + b.squares + growth,
+    cubes: a.cubes + b.cubes + growth * step * F64(a.count - b.count) + 3.0 * step * imbalance,
+  }
+}
+
+// Returns this summary in the unit that it will share with `other`.
+fn Summary.widened_for(take self, other: Summary) -> Summary {
+  var widened = self
+  widened.widen(other.lowest, other.highest)
+  widened
 }
 
 // Stretches the range to cover `lowest` and `highest`, and converts to the unit for that range.

@@ -12,6 +12,12 @@ pub fn summarize(values: [F64]) -> Summary {
   summary
 }
 
+pub fn merged(first: Summary, second: Summary) -> Summary {
+  var both = copy first
+  both.merge(second)
+  both
+}
+
 pub fn check_summary(summary: Summary, values: [F64]) {
   expect summary.count == values.size
   column = Column(values)

@@ -1,0 +1,69 @@
+import runstats { Summary }
+import ./checks { check_summary, merged, summarize }
+import ./streams { Length, Shape, stream }
+
+data Source { shape: Shape, length: Length, seed: u64 }
+
+fn Source.values(self) -> List<F64> { stream(@shape, @length, @seed) }
+
+test "a merge of any two streams matches the textbook, in either order" (a: Source, b: Source) {
+  first = summarize(a.values())
+  second = summarize(b.values())
+  check_summary(merged(first, second), a.values() + b.values())
+  expect merged(first, second) == merged(second, first)
+}
+
+test "a stream can be cut anywhere, merged and added to" (source: Source, cuts: (Length, Length)) {
+  values = source.values()
+  middle = min(cuts.0, values.size)
+  end = min(middle + cuts.1, values.size)
+  var summary = merged(summarize(values[..middle]), summarize(values[middle..end]))
+  for value in values[end..] { summary.add(value) }
+  check_summary(summary, values)
+}
+
+fn summarize_by_halves(values: [F64]) -> Summary {
+  if values.size <= 1 { return summarize(values) }
+  half = values.size / 2
+  merged(summarize_by_halves(values[..half]), summarize_by_halves(values[half..]))
+}
+
+test "a deep tree of merges matches the textbook" {
+  values = stream(each(Shape.all), 1000, 2)
+  check_summary(summarize_by_halves(values), values)
+}
+
+test "merging with an empty summary changes nothing" (source: Source) {
+  summary = summarize(source.values())
+  expect merged(summary, Summary()) == summary
+  expect merged(Summary(), summary) == summary
+}
+
+// Returns the summary of 2^63 - 1 copies of the value.
+fn fullest(value: F64) -> Summary {
+  var summary = summarize([value])
+  for _ in 0..62 {
+    summary = merged(summary, summary)
+    summary.add(value)
+  }
+
+  summary
+}
+
+test "a count that would overflow is refused, and changes nothing" {
+  var summary = fullest(3.0)
+  expect summary.count == Int.max_value()
+  expect summary.add(1.0) fails :too_many
+  expect summary.merge(summarize([1.0])) fails :too_many
+  summary.merge(Summary())
+  expect summary == fullest(3.0)
+}
+
+test "one measurement still counts beside 2^62 others" {
+  var many = summarize([F64.max_value()])
+  for _ in 0..62 { many = merged(many, many) }
+  both = merged(summarize([-F64.max_value()]), many)
+  expect both.mean() == F64.max_value()
+  expect (both.standard_deviation(:population) / F64.max_value()).is_near(1.0.ldexp(-30), 1e-24)
+  expect both.skewness(:population).is_near(-(1.0.ldexp(31)), 1e-5)
+}

@@ -2,16 +2,23 @@
 
 // Why a summary didn't take something in. It's then left as it was.
 pub type Refusal =
-  | not_finite  // The measurement is a NaN or an infinity.
-  | too_many    // The count wouldn't fit in an Int.
+  | not_finite          // The measurement is a NaN or an infinity.
+  | not_finite_at(Int)  // The record at this index of a batch gave one.
+  | too_many            // The count wouldn't fit in an Int.
 
 pub Refusal is Shown {
   fn text(self) -> Text {
     match self {
       :not_finite => "the measurement isn't a finite number"
+      :not_finite_at(index) => "the record at index {index} has a measurement that isn't finite"
       :too_many => "a summary can't count more than {Int.max_value()} measurements"
     }
   }
+}
+
+// Names the record of a batch that was at fault.
+internal fn Refusal.at(self, index: Int) -> Refusal {
+  if self is :not_finite { :not_finite_at(index) } else { self }
 }
 
 // Why a statistic has no value.

@@ -37,10 +37,32 @@ pub type Summary {
 // Returns the summary of no measurements.
 pub fn Summary.new() -> Summary { Summary {} }
 
+// Returns the summary of the number that `pick` finds in each record.
+pub fn Summary.of<T: Any, E>(records: [T], pick: fn(T) -> F64 fails E) -> Summary
+    fails Refusal | E {
+  var summary = Summary()
+  summary.add_all(records, pick)
+  summary
+}
+
 // Takes in one measurement, in constant time.
 pub fn Summary.add(edit self, value: F64) fails Refusal {
   if @refusal(value) is some(reason) { fail reason }
   @update(value)
+}
+
+// Takes in the number that `pick` finds in each record. If one is refused, or `pick` fails, none of
+// the batch is taken in.
+pub fn Summary.add_all<T: Any, E>(edit self, records: [T], pick: fn(T) -> F64 fails E)
+    fails Refusal | E {
+  var draft = self
+  for index, record in records {
+    value = pick(record)
+    if draft.refusal(value) is some(reason) { fail reason.at(index) }
+    draft.update(value)
+  }
+
+  self = draft
 }
 
 // Takes in all that another summary stands for, in constant time.

@@ -54,6 +54,7 @@ test "a count that would overflow is refused, and changes nothing" {
   var summary = fullest(3.0)
   expect summary.count == Int.max_value()
   expect summary.add(1.0) fails :too_many
+  expect summary.add_all([1.0], value => value) fails :too_many
   expect summary.merge(summarize([1.0])) fails :too_many
   summary.merge(Summary())
   expect summary == fullest(3.0)

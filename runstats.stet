@@ -2,12 +2,14 @@
 
 pub module
 
+import ./src/pair_summary
 import ./src/problems
 import ./src/summary
 
 pub type Count = summary.Count
 
 pub type Summary = summary.Summary
+pub type PairSummary = pair_summary.PairSummary
 pub type Form = summary.Form
 pub type Refusal = problems.Refusal
 pub type NoAnswer = problems.NoAnswer

@@ -48,7 +48,7 @@ pub fn Summary.of<T: Any, E>(records: [T], pick: fn(T) -> F64 fails E) -> Summar
 // Takes in one measurement, in constant time.
 pub fn Summary.add(edit self, value: F64) fails Refusal {
   if @refusal(value) is some(reason) { fail reason }
-  @update(value)
+  _ = @update(value)
 }
 
 // Takes in the number that `pick` finds in each record. If one is refused, or `pick` fails, none of
@@ -59,7 +59,7 @@ pub fn Summary.add_all<T: Any, E>(edit self, records: [T], pick: fn(T) -> F64 fa
   for index, record in records {
     value = pick(record)
     if draft.refusal(value) is some(reason) { fail reason.at(index) }
-    draft.update(value)
+    _ = draft.update(value)
   }
 
   self = draft
@@ -112,14 +112,15 @@ pub fn Summary.skewness(self, form: Form) -> F64 fails NoAnswer {
 // The range is never rounded, so this tells equal measurements from close ones with no tolerance.
 internal fn Summary.has_spread(self) -> Bool { @lowest < @highest }
 
-fn Summary.refusal(self, value: F64) -> Refusal? {
+internal fn Summary.refusal(self, value: F64) -> Refusal? {
   if not value.is_finite() { return :not_finite }
   if @count == Int.max_value() { return :too_many }
   none
 }
 
-// This is Welford's update, with Terriberry's term for the cubes.
-fn Summary.update(edit self, value: F64) {
+// This is Welford's update, with Terriberry's term for the cubes. It returns how far the value is
+// from the old mean, in the new unit.
+internal fn Summary.update(edit self, value: F64) -> F64 {
   if @count == 0 {
     @lowest = value
     @highest = value
@@ -133,6 +134,7 @@ fn Summary.update(edit self, value: F64) {
   @cubes += growth * step * F64(@count - 2) - 3.0 * step * @squares
   @squares += growth
   @center = @center.plus(step)
+  gap
 }
 
 // A merge starts from the summary with more measurements, whose mean has less far to move. The
@@ -190,7 +192,13 @@ fn Summary.widen(edit self, lowest: F64, highest: F64) {
 }
 
 // Returns the largest magnitude so far, rounded down to a power of two by dropping its fraction.
-fn Summary.unit(self) -> F64 {
+internal fn Summary.unit(self) -> F64 {
   magnitude = max(@lowest.abs(), @highest.abs())
   max(F64.from_bits(magnitude.bits() & 0x7ff0_0000_0000_0000), F64.smallest_normal())
 }
+
+// Returns the power of two that the unit is.
+internal fn Summary.unit_exponent(self) -> Int { @unit().frexp().1 - 1 }
+
+// Returns the mean in a unit that's at least as large as the summary's own.
+internal fn Summary.center_in(self, unit: F64) -> Wide { @center.times(@unit() / unit) }

@@ -1,6 +1,7 @@
 // Compares what a summary reports with the textbook's answers.
 
-import runstats { Form, NoAnswer, Summary }
+import runstats { Form, NoAnswer, PairSummary, Summary }
+import ./streams { Point }
 import ./textbook { Column }
 
 // The error that's allowed, as a share of the statistic's natural size.
@@ -13,6 +14,16 @@ pub fn summarize(values: [F64]) -> Summary {
 }
 
 pub fn merged(first: Summary, second: Summary) -> Summary {
+  var both = copy first
+  both.merge(second)
+  both
+}
+
+pub fn summarize_points(points: [Point]) -> PairSummary {
+  PairSummary.of(points, point => point.x, point => point.y)
+}
+
+pub fn merged_pairs(first: PairSummary, second: PairSummary) -> PairSummary {
   var both = copy first
   both.merge(second)
   both
@@ -56,6 +67,27 @@ fn check_skewness(summary: Summary, column: Column, form: Form) {
   } else {
     skewness = column.skewness(form)
     check_close(() => summary.skewness(form), skewness, 1.0 + skewness.abs())
+  }
+}
+
+pub fn check_pairs(pairs: PairSummary, points: [Point]) {
+  xs = points.map(point => point.x)
+  ys = points.map(point => point.y)
+  expect pairs.count() == points.size
+  check_summary(pairs.x, xs)
+  check_summary(pairs.y, ys)
+
+  x = Column(xs)
+  y = Column(ys)
+  for form in Form.all { check_covariance(pairs, x, y, form) }
+}
+
+fn check_covariance(pairs: PairSummary, x: Column, y: Column, form: Form) {
+  if pairs.count() < (if form == :sample { 2 } else { 1 }) {
+    expect pairs.covariance(form) fails :too_few
+  } else {
+    bound = textbook.covariance_bound(x, y, form)
+    check_close(() => pairs.covariance(form), textbook.covariance(x, y, form), bound)
   }
 }
 

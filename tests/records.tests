@@ -1,9 +1,10 @@
-import runstats { Refusal, Summary }
+import runstats { PairSummary, Refusal, Summary }
 import ./checks { summarize }
 import ./streams { Length, Shape, stream }
 
 data Sale { shop: Text, cents: Int }
 data NotANumber {}
+data Missing {}
 
 test "a function picks the number out of each record" {
   sales = [Sale { shop: "north", cents: 250 }, Sale { shop: "south", cents: 750 }]
@@ -40,3 +41,14 @@ test "the picking function's own failure passes through, and changes nothing" {
 }
 
 expect "{Refusal.not_finite_at(2)}" == "the record at index 2 has a measurement that isn't finite"
+
+test "either of a pair's picking functions may fail in its own way" {
+  var pairs = PairSummary()
+  rows: List<(Text, F64?)> = [("1", 2.0), ("x", 3.0)]
+  expect pairs.add_all(
+    rows,
+    row => row.0.to_float() else fail NotANumber {},
+    row => row.1 else fail Missing {},
+  ) fails NotANumber {}
+  expect pairs == PairSummary()
+}

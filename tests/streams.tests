@@ -35,3 +35,17 @@ pub fn stream(shape: Shape, length: Size, seed: u64) -> List<F64> {
     :extremes => edges[rng.below(edges.size)].copysign(rng.normal())
   })
 }
+
+pub data Point { x: F64, y: F64 }
+
+// Two streams with the same seed draw on the same numbers, and so tend to be correlated.
+pub data Scatter { x: Shape, y: Shape, length: Length, seed: u64, shares_seed: Bool }
+
+pub fn Scatter.points(self) -> List<Point> {
+  y_seed = if @shares_seed { @seed } else { ~@seed }
+  zip(stream(@x, @length, @seed), stream(@y, @length, y_seed))
+}
+
+pub fn zip(xs: [F64], ys: [F64]) -> List<Point> {
+  List.filled_by(xs.size, i => Point { x: xs[i], y: ys[i] })
+}

@@ -37,6 +37,20 @@ pub fn Column.skewness(self, form: Form) -> F64 {
 
 pub fn Column.is_constant(self) -> Bool { @deviations.all(d => d.is_zero()) }
 
+pub fn covariance(x: Column, y: Column, form: Form) -> F64 {
+  quotient(product_sum(x, y), x.denominator().pow(2).mul_int(x.divisor(form)))
+}
+
+// The product of the two standard deviations, which no covariance exceeds.
+pub fn covariance_bound(x: Column, y: Column, form: Form) -> F64 {
+  bound = root(x.power_sum(2).mul(y.power_sum(2)), 1)
+  quotient(bound, x.denominator().pow(2).mul_int(x.divisor(form)))
+}
+
+fn product_sum(x: Column, y: Column) -> Integer {
+  add_up(List.filled_by(x.count, i => x.deviations[i].mul(y.deviations[i])))
+}
+
 fn Column.divisor(self, form: Form) -> Int {
   if form == :sample { @count - 1 } else { @count }
 }

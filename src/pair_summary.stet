@@ -1,0 +1,100 @@
+// The summary of a stream of (x, y) pairs.
+
+import ./problems { NoAnswer, Refusal, in_range }
+import ./summary { Form, Summary, combine }
+
+pub type PairSummary {
+  pub readonly x: Summary = Summary(),
+  pub readonly y: Summary = Summary(),
+
+  // The sum of the products of the deviations, in x's unit times y's.
+  products: F64 = 0.0,
+}
+  claim @x.count == @y.count
+
+// Returns the summary of no pairs.
+pub fn PairSummary.new() -> PairSummary { PairSummary {} }
+
+// Returns the summary of the pair that `pick_x` and `pick_y` find in each record.
+pub fn PairSummary.of<T: Any, E>(
+  records: [T],
+  pick_x: fn(T) -> F64 fails E,
+  pick_y: fn(T) -> F64 fails E,
+) -> PairSummary fails Refusal | E {
+  var pairs = PairSummary()
+  pairs.add_all(records, pick_x, pick_y)
+  pairs
+}
+
+// Takes in one pair, in constant time. If either half is refused, neither is taken in.
+pub fn PairSummary.add(edit self, x: F64, y: F64) fails Refusal {
+  if @refusal(x, y) is some(reason) { fail reason }
+  @update(x, y)
+}
+
+// Takes in the pair that `pick_x` and `pick_y` find in each record. If one is refused, or either
+// function fails, none of the batch is taken in.
+pub fn PairSummary.add_all<T: Any, E>(
+  edit self,
+  records: [T],
+  pick_x: fn(T) -> F64 fails E,
+  pick_y: fn(T) -> F64 fails E,
+) fails Refusal | E {
+  var draft = self
+  for index, record in records {
+    x = pick_x(record)
+    y = pick_y(record)
+    if draft.refusal(x, y) is some(reason) { fail reason.at(index) }
+    draft.update(x, y)
+  }
+
+  self = draft
+}
+
+// Takes in all that another summary stands for, in constant time.
+pub fn PairSummary.merge(edit self, other: PairSummary) fails Refusal {
+  if other.count() > Int.max_value() - @count() { fail :too_many }
+  if other.count() == 0 { return }
+
+  self = if @count() == 0 {
+    other
+  } else if (@x.order(), @y.order(), @products.bits())
+      >= (other.x.order(), other.y.order(), other.products.bits()) {
+    combine_pairs(self, other)
+  } else {
+    combine_pairs(other, self)
+  }
+}
+
+pub fn PairSummary.count(self) -> Int { @x.count }
+
+// Divides by n for a population, and by n - 1 for a sample, which needs two pairs.
+pub fn PairSummary.covariance(self, form: Form) -> F64 fails NoAnswer {
+  // The units are applied in one step, since either alone may take the answer out of range.
+  in_range((@products / form.divisor(@count())).ldexp(@x.unit_exponent() + @y.unit_exponent()))
+}
+
+fn PairSummary.refusal(self, x: F64, y: F64) -> Refusal? { @x.refusal(x) else @y.refusal(y) }
+
+fn PairSummary.update(edit self, new_x: F64, new_y: F64) {
+  var x = @x, y = @y
+  x_gap = x.update(new_x)
+  y_gap = y.update(new_y)
+  growth = x_gap * (y_gap / F64(x.count)) * F64(x.count - 1)
+  self = PairSummary { x, y, products: @products_in(x.unit(), y.unit()) + growth }
+}
+
+fn combine_pairs(a: PairSummary, b: PairSummary) -> PairSummary {
+  x = combine(a.x, b.x)
+  y = combine(a.y, b.y)
+  x_gap = b.x.center_in(x.unit()).minus(a.x.center_in(x.unit()))
+  y_gap = b.y.center_in(y.unit()).minus(a.y.center_in(y.unit()))
+  growth = x_gap * (y_gap / F64(x.count)) * F64(a.count()) * F64(b.count())
+  products = a.products_in(x.unit(), y.unit()) + b.products_in(x.unit(), y.unit()) + growth
+  PairSummary { x, y, products }
+}
+
+// Converts the sum of products to units that are at least as large as its own.
+fn PairSummary.products_in(self, x_unit: F64, y_unit: F64) -> F64 {
+  @products * (@x.unit() / x_unit) * (@y.unit() / y_unit)
+}

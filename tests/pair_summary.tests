@@ -1,0 +1,73 @@
+import runstats { PairSummary }
+import ./checks { check_pairs, merged_pairs, summarize_points }
+import ./streams { Point, Scatter, Shape, stream, zip }
+
+test "a worked example" {
+  pairs = summarize_points(zip([1.0, 2.0, 3.0, 4.0], [6.0, 5.0, 7.0, 10.0]))
+  expect pairs.x.mean() == 2.5 and pairs.y.mean() == 7.0
+  expect pairs.covariance(:population) == 1.75
+  expect pairs.covariance(:sample) == 7.0 / 3.0
+}
+
+test "a huge x and a tiny y have an ordinary covariance" {
+  pairs = summarize_points(zip([-1.5e308, 1.5e308], [1e-308, -1e-308]))
+  expect pairs.covariance(:sample).is_near(-3.0, 1e-14)
+}
+
+test "if either half of a pair isn't finite, nothing is taken in" {
+  before = summarize_points(zip([1.0, 2.0], [3.0, 5.0]))
+  var pairs = copy before
+  value = each(F64.nan(), F64.infinity(), -F64.infinity())
+  bad = each(Point { x: value, y: 1.0 }, Point { x: 1.0, y: value })
+  expect pairs.add(bad.x, bad.y) fails :not_finite
+  expect pairs.add_all([Point { x: 0.0, y: 0.0 }, bad], p => p.x, p => p.y) fails :not_finite_at(1)
+  expect pairs == before
+}
+
+test "any finite pairs match the textbook" (points: List<Point>) {
+  finite = points.filter(point => point.x.is_finite() and point.y.is_finite())
+  check_pairs(summarize_points(finite), finite)
+}
+
+test "every two kinds of stream match the textbook" {
+  points = zip(stream(each(Shape.all), 30, 3), stream(each(Shape.all), 30, 3))
+  check_pairs(summarize_points(points), points)
+}
+
+test "a batch gives what adding one pair at a time does" (scatter: Scatter) {
+  var pairs = PairSummary()
+  for point in scatter.points() { pairs.add(point.x, point.y) }
+  expect pairs == summarize_points(scatter.points())
+}
+
+test "a merge matches the textbook in either order, and can be added to" (
+  a: Scatter,
+  b: Scatter,
+  later: Scatter,
+) {
+  first = summarize_points(a.points())
+  second = summarize_points(b.points())
+  var both = merged_pairs(first, second)
+  expect both == merged_pairs(second, first)
+  check_pairs(both, a.points() + b.points())
+
+  both.add_all(later.points(), point => point.x, point => point.y)
+  check_pairs(both, a.points() + b.points() + later.points())
+}
+
+test "merging with an empty summary changes nothing" (scatter: Scatter) {
+  pairs = summarize_points(scatter.points())
+  expect merged_pairs(pairs, PairSummary()) == pairs
+  expect merged_pairs(PairSummary(), pairs) == pairs
+}
+
+test "a count that would overflow is refused, and changes nothing" {
+  one = summarize_points([Point { x: 1.0, y: 2.0 }])
+  var pairs = copy one
+  for _ in 0..62 { pairs = merged_pairs(merged_pairs(pairs, pairs), one) }
+  before = copy pairs
+  expect pairs.count() == Int.max_value()
+  expect pairs.add(1.0, 2.0) fails :too_many
+  expect pairs.merge(one) fails :too_many
+  expect pairs == before
+}

@@ -74,6 +74,22 @@ pub fn PairSummary.covariance(self, form: Form) -> F64 fails NoAnswer {
   in_range((@products / form.divisor(@count())).ldexp(@x.unit_exponent() + @y.unit_exponent()))
 }
 
+// The slope of the least-squares line, y = slope * x + intercept. It needs two different x values.
+pub fn PairSummary.slope(self) -> F64 fails NoAnswer {
+  in_range(@slope_in_units().ldexp(@y.unit_exponent() - @x.unit_exponent()))
+}
+
+// The height of the least-squares line where x is 0. It's defined whenever the slope is.
+pub fn PairSummary.intercept(self) -> F64 fails NoAnswer {
+  in_range((@y.center.head - @slope_in_units() * @x.center.head) * @y.unit())
+}
+
+fn PairSummary.slope_in_units(self) -> F64 fails NoAnswer {
+  if @count() < 2 { fail :too_few }
+  if not @x.has_spread() { fail :no_spread }
+  @products / @x.squares
+}
+
 fn PairSummary.refusal(self, x: F64, y: F64) -> Refusal? { @x.refusal(x) else @y.refusal(y) }
 
 fn PairSummary.update(edit self, new_x: F64, new_y: F64) {

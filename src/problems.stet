@@ -23,8 +23,9 @@ internal fn Refusal.at(self, index: Int) -> Refusal {
 
 // Why a statistic has no value.
 pub type NoAnswer =
-  | too_few    // It's undefined until there are more measurements.
-  | no_spread  // It's undefined because the measurements are all the same.
+  | too_few  // It's undefined until there are more measurements.
+  // It's undefined because the measurements are all the same (for a line, the x values).
+  | no_spread
   | too_large  // It's defined, but beyond the range of an F64.
 
 pub NoAnswer is Shown {

@@ -29,9 +29,9 @@ pub type Summary {
   highest: F64 = 0.0,
 
   // The rest are in the summary's unit.
-  center: Wide = Wide {},  // The mean.
-  squares: F64 = 0.0,      // The sum of the squared deviations from it.
-  cubes: F64 = 0.0,        // The sum of the cubed ones.
+  internal readonly center: Wide = Wide {},  // The mean.
+  internal readonly squares: F64 = 0.0,      // The sum of the squared deviations from it.
+  cubes: F64 = 0.0,                          // The sum of the cubed ones.
 }
 
 // Returns the summary of no measurements.

@@ -80,6 +80,7 @@ pub fn check_pairs(pairs: PairSummary, points: [Point]) {
   x = Column(xs)
   y = Column(ys)
   for form in Form.all { check_covariance(pairs, x, y, form) }
+  check_line(pairs, x, y)
 }
 
 fn check_covariance(pairs: PairSummary, x: Column, y: Column, form: Form) {
@@ -88,6 +89,20 @@ fn check_covariance(pairs: PairSummary, x: Column, y: Column, form: Form) {
   } else {
     bound = textbook.covariance_bound(x, y, form)
     check_close(() => pairs.covariance(form), textbook.covariance(x, y, form), bound)
+  }
+}
+
+fn check_line(pairs: PairSummary, x: Column, y: Column) {
+  if pairs.count() < 2 {
+    expect pairs.slope() fails :too_few
+    expect pairs.intercept() fails :too_few
+  } else if x.is_constant() {
+    expect pairs.slope() fails :no_spread
+    expect pairs.intercept() fails :no_spread
+  } else {
+    check_close(() => pairs.slope(), textbook.slope(x, y), textbook.slope_bound(x, y))
+    size = y.mean().abs() + y.standard_deviation(:population) + textbook.climb_bound(x, y)
+    check_close(() => pairs.intercept(), textbook.intercept(x, y), size)
   }
 }
 

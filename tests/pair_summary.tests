@@ -7,6 +7,40 @@ test "a worked example" {
   expect pairs.x.mean() == 2.5 and pairs.y.mean() == 7.0
   expect pairs.covariance(:population) == 1.75
   expect pairs.covariance(:sample) == 7.0 / 3.0
+  expect pairs.slope() == 1.4
+  expect pairs.intercept() == 3.5
+}
+
+test "points with the same x have no line, until one differs by however little" {
+  x = each(0.0, 0.1, 1e300)
+  var pairs = summarize_points(zip([x, x, x], [1.0, 2.0, 3.0]))
+  expect pairs.slope() fails :no_spread
+  expect pairs.intercept() fails :no_spread
+
+  pairs.add(x.nextafter(F64.infinity()), 6.0)
+  expect pairs.intercept().is_finite()
+}
+
+test "0 and -0 are the same x" {
+  expect summarize_points(zip([0.0, -0.0], [1.0, 2.0])).slope() fails :no_spread
+}
+
+test "points with the same y have an exactly level line" {
+  pairs = summarize_points(zip([0.3, 1e9, -7.0], [0.1, 0.1, 0.1]))
+  expect pairs.slope() == 0.0 and pairs.intercept() == 0.1
+}
+
+test "drift shows against timestamps in microseconds" {
+  pairs = PairSummary.of(List.filled_by(1000, i => F64(i)), t => 1.8e15 + t, t => 20.0 + t / 1024.0)
+  expect (pairs.slope() * 1024.0).is_near(1.0, 1e-14)
+}
+
+test "a slope can be too large while its intercept isn't" {
+  pairs = summarize_points(zip([0.0, 1e-300], [0.0, 1e300]))
+  expect pairs.slope() fails :too_large
+
+  // The intercept is a difference of two numbers near 5e299, so it's 0 only up to their rounding.
+  expect pairs.intercept().is_near(0.0, 5e299 * F64.epsilon())
 }
 
 test "a huge x and a tiny y have an ordinary covariance" {

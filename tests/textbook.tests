@@ -47,6 +47,24 @@ pub fn covariance_bound(x: Column, y: Column, form: Form) -> F64 {
   quotient(bound, x.denominator().pow(2).mul_int(x.divisor(form)))
 }
 
+pub fn slope(x: Column, y: Column) -> F64 { quotient(product_sum(x, y), x.power_sum(2)) }
+
+// The ratio of the two standard deviations, which no slope exceeds.
+pub fn slope_bound(x: Column, y: Column) -> F64 {
+  quotient(root(y.power_sum(2), 1), root(x.power_sum(2), 1))
+}
+
+// This is mean(y) - slope * mean(x), over a common denominator.
+pub fn intercept(x: Column, y: Column) -> F64 {
+  top = y.total.mul(x.power_sum(2)).sub(product_sum(x, y).mul(x.total))
+  quotient(top, x.power_sum(2).mul(x.denominator()))
+}
+
+// How far the steepest possible line climbs between x = 0 and the mean of x.
+pub fn climb_bound(x: Column, y: Column) -> F64 {
+  quotient(root(y.power_sum(2), 1).mul(x.total.abs()), root(x.power_sum(2), 1).mul(x.denominator()))
+}
+
 fn product_sum(x: Column, y: Column) -> Integer {
   add_up(List.filled_by(x.count, i => x.deviations[i].mul(y.deviations[i])))
 }

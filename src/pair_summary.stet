@@ -1,5 +1,7 @@
 // The summary of a stream of (x, y) pairs.
 
+import bytes { Bytes }
+import json { Json }
 import ./problems { NoAnswer, Refusal, in_range }
 import ./summary { Form, Summary, combine }
 
@@ -113,4 +115,23 @@ fn combine_pairs(a: PairSummary, b: PairSummary) -> PairSummary {
 // Converts the sum of products to units that are at least as large as its own.
 fn PairSummary.products_in(self, x_unit: F64, y_unit: F64) -> F64 {
   @products * (@x.unit() / x_unit) * (@y.unit() / y_unit)
+}
+
+// What a summary of pairs is written as.
+pub data WrittenPairs { x: Summary, y: Summary, products: F64 }
+
+pub PairSummary is Json, Bytes
+
+pub PairSummary is StandIn {
+  fn stand_in(self) -> WrittenPairs { WrittenPairs { x: @x, y: @y, products: @products } }
+
+  rejection = "must be a summary that some pairs could have"
+
+  fn from_stand_in(take written: WrittenPairs) -> PairSummary? {
+    WrittenPairs { x, y, products } = written
+
+    // This is the Cauchy-Schwarz inequality, doubled to leave room for rounding.
+    is_plausible = x.count == y.count and products.abs() <= 2.0 * (x.squares * y.squares).sqrt()
+    if is_plausible { PairSummary { x, y, products } } else { none }
+  }
 }

@@ -4,6 +4,8 @@
 // that unit every measurement is between -2 and 2, so a square or a cube can't overflow, and only
 // underflows if it's too small to matter. Changing the unit by a power of two loses no digits.
 
+import bytes { Bytes }
+import json { Json }
 import ./problems { NoAnswer, Refusal, in_range }
 import ./wide { Wide }
 
@@ -202,3 +204,67 @@ internal fn Summary.unit_exponent(self) -> Int { @unit().frexp().1 - 1 }
 
 // Returns the mean in a unit that's at least as large as the summary's own.
 internal fn Summary.center_in(self, unit: F64) -> Wide { @center.times(@unit() / unit) }
+
+// What a summary is written as. It has no defaults, so that other data isn't read as an empty one.
+pub data Written {
+  count: Count,
+  lowest: F64,
+  highest: F64,
+  center: (F64, F64),
+  squares: F64,
+  cubes: F64,
+}
+
+pub Summary is Json, Bytes
+
+pub Summary is StandIn {
+  fn stand_in(self) -> Written {
+    Written {
+      count: @count,
+      lowest: @lowest,
+      highest: @highest,
+      center: (@center.head, @center.tail),
+      squares: @squares,
+      cubes: @cubes,
+    }
+  }
+
+  rejection = "must be a summary that some measurements could have"
+
+  fn from_stand_in(take written: Written) -> Summary? {
+    Written { count, lowest, highest, center, squares, cubes } = written
+    if not (lowest.is_finite() and highest.is_finite() and lowest <= highest and squares >= 0.0) {
+      return none
+    }
+
+    summary = Summary {
+      count,
+      lowest,
+      highest,
+      center: Wide { head: center.0, tail: center.1 },
+      squares,
+      cubes,
+    }
+
+    if summary.is_plausible() { summary } else { none }
+  }
+}
+
+// Tests what holds of any stream, so that one damaged summary can't spoil all that it's merged
+// into. The limits on the sums are twice as loose as the exact ones, to leave room for rounding.
+fn Summary.is_plausible(self) -> Bool {
+  if @count == 0 { return self == Summary() }
+
+  low = @lowest / @unit()
+  high = @highest / @unit()
+  if not @has_spread() {
+    return @center == Wide { head: low } and @squares == 0.0 and @cubes == 0.0
+  }
+
+  width = high - low
+  @count >= 2
+    and low <= @center.head <= high
+    and @center.head + @center.tail == @center.head
+    and width * width / 4.0 <= @squares <= F64(@count) * width * width / 2.0
+    and @cubes.abs() <= 2.0 * width * @squares
+}

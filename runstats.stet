@@ -2,6 +2,8 @@
 
 pub module
 
+must not panic
+
 import ./src/pair_summary
 import ./src/problems
 import ./src/summary

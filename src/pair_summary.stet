@@ -1,9 +1,10 @@
 // The summary of a stream of (x, y) pairs.
 
 import bytes { Bytes }
+import cost
 import json { Json }
 import ./problems { NoAnswer, Refusal, in_range }
-import ./summary { Form, Summary, combine }
+import ./summary { Form, Summary, between_groups, combine }
 
 pub type PairSummary {
   pub readonly x: Summary = Summary(),
@@ -13,6 +14,7 @@ pub type PairSummary {
   products: F64 = 0.0,
 }
   claim @x.count == @y.count
+  claim if @x.count == 0 { identical(@products, 0.0) }
 
 // Returns the summary of no pairs.
 pub fn PairSummary.new() -> PairSummary { PairSummary {} }
@@ -30,7 +32,13 @@ pub fn PairSummary.of<T: Any, E>(
 
 // Takes in one pair, in constant time. If either half is refused, neither is taken in.
 pub fn PairSummary.add(edit self, x: F64, y: F64) fails Refusal {
-  if @refusal(x, y) is some(reason) { fail reason }
+  claim fails == (not x.is_finite() or not y.is_finite() or old @x.count == Int.max_value())
+  claim if succeeds { @x.count == old @x.count + 1 } else { identical(self, old self) }
+  claim never allocates
+  claim cost.steps() <= 1000
+
+  if @x.refusal(x) is some(reason) { fail reason }
+  if @y.refusal(y) is some(reason) { fail reason }
   @update(x, y)
 }
 
@@ -42,12 +50,13 @@ pub fn PairSummary.add_all<T: Any, E>(
   pick_x: fn(T) -> F64 fails E,
   pick_y: fn(T) -> F64 fails E,
 ) fails Refusal | E {
+  claim if succeeds { @x.count == old @x.count + records.size } else { identical(self, old self) }
+
   var draft = self
   for index, record in records {
     x = pick_x(record)
     y = pick_y(record)
-    if draft.refusal(x, y) is some(reason) { fail reason.at(index) }
-    draft.update(x, y)
+    draft.add(x, y) catch reason { fail reason.at(index) }
   }
 
   self = draft
@@ -55,6 +64,13 @@ pub fn PairSummary.add_all<T: Any, E>(
 
 // Takes in all that another summary stands for, in constant time.
 pub fn PairSummary.merge(edit self, other: PairSummary) fails Refusal {
+  claim fails == (old @x.count + other.x.count > Int.max_value())
+  claim if succeeds { @x.count == old @x.count + other.x.count } else { identical(self, old self) }
+  claim if other.x.count == 0 { identical(self, old self) }
+  claim if old @x.count == 0 { identical(self, other) }
+  claim never allocates
+  claim cost.steps() <= 1000
+
   if other.count() > Int.max_value() - @count() { fail :too_many }
   if other.count() == 0 { return }
 
@@ -72,17 +88,26 @@ pub fn PairSummary.count(self) -> Int { @x.count }
 
 // Divides by n for a population, and by n - 1 for a sample, which needs two pairs.
 pub fn PairSummary.covariance(self, form: Form) -> F64 fails NoAnswer {
+  claim (fails :too_few) == (@x.count == 0 or (@x.count == 1 and form == :sample))
+  claim if succeeds { result.is_finite() }
+
   // The units are applied in one step, since either alone may take the answer out of range.
   in_range((@products / form.divisor(@count())).ldexp(@x.unit_exponent() + @y.unit_exponent()))
 }
 
 // The slope of the least-squares line, y = slope * x + intercept. It needs two different x values.
 pub fn PairSummary.slope(self) -> F64 fails NoAnswer {
+  claim (fails :too_few) == (@x.count < 2)
+  claim if succeeds { result.is_finite() }
+
   in_range(@slope_in_units().ldexp(@y.unit_exponent() - @x.unit_exponent()))
 }
 
 // The height of the least-squares line where x is 0. It's defined whenever the slope is.
 pub fn PairSummary.intercept(self) -> F64 fails NoAnswer {
+  claim (fails :too_few) == (@x.count < 2)
+  claim if succeeds { result.is_finite() }
+
   in_range((@y.center.head - @slope_in_units() * @x.center.head) * @y.unit())
 }
 
@@ -92,22 +117,24 @@ fn PairSummary.slope_in_units(self) -> F64 fails NoAnswer {
   @products / @x.squares
 }
 
-fn PairSummary.refusal(self, x: F64, y: F64) -> Refusal? { @x.refusal(x) else @y.refusal(y) }
-
 fn PairSummary.update(edit self, new_x: F64, new_y: F64) {
+  require @count() < Int.max_value()
+
   var x = @x, y = @y
   x_gap = x.update(new_x)
   y_gap = y.update(new_y)
-  growth = x_gap * (y_gap / F64(x.count)) * F64(x.count - 1)
+  growth = between_groups(x_gap * y_gap, @count(), 1)
   self = PairSummary { x, y, products: @products_in(x.unit(), y.unit()) + growth }
 }
 
 fn combine_pairs(a: PairSummary, b: PairSummary) -> PairSummary {
+  require a.count() >= b.count() >= 1, a.count() <= Int.max_value() - b.count()
+
   x = combine(a.x, b.x)
   y = combine(a.y, b.y)
   x_gap = b.x.center_in(x.unit()).minus(a.x.center_in(x.unit()))
   y_gap = b.y.center_in(y.unit()).minus(a.y.center_in(y.unit()))
-  growth = x_gap * (y_gap / F64(x.count)) * F64(a.count()) * F64(b.count())
+  growth = between_groups(x_gap * y_gap, a.count(), b.count())
   products = a.products_in(x.unit(), y.unit()) + b.products_in(x.unit(), y.unit()) + growth
   PairSummary { x, y, products }
 }
@@ -132,6 +159,7 @@ pub PairSummary is StandIn {
 
     // This is the Cauchy-Schwarz inequality, doubled to leave room for rounding.
     is_plausible = x.count == y.count and products.abs() <= 2.0 * (x.squares * y.squares).sqrt()
-    if is_plausible { PairSummary { x, y, products } } else { none }
+    if not is_plausible { return none }
+    if x.count == 0 { PairSummary() } else { PairSummary { x, y, products } }
   }
 }

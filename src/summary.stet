@@ -5,6 +5,7 @@
 // underflows if it's too small to matter. Changing the unit by a power of two loses no digits.
 
 import bytes { Bytes }
+import cost
 import json { Json }
 import ./problems { NoAnswer, Refusal, in_range }
 import ./wide { Wide }
@@ -35,6 +36,8 @@ pub type Summary {
   internal readonly squares: F64 = 0.0,      // The sum of the squared deviations from it.
   cubes: F64 = 0.0,                          // The sum of the cubed ones.
 }
+  claim if @count == 0 { identical(self, Summary {}) }
+  claim not (@squares < 0.0)
 
 // Returns the summary of no measurements.
 pub fn Summary.new() -> Summary { Summary {} }
@@ -49,6 +52,11 @@ pub fn Summary.of<T: Any, E>(records: [T], pick: fn(T) -> F64 fails E) -> Summar
 
 // Takes in one measurement, in constant time.
 pub fn Summary.add(edit self, value: F64) fails Refusal {
+  claim fails == (not value.is_finite() or old @count == Int.max_value())
+  claim if succeeds { @count == old @count + 1 } else { identical(self, old self) }
+  claim never allocates
+  claim cost.steps() <= 1000
+
   if @refusal(value) is some(reason) { fail reason }
   _ = @update(value)
 }
@@ -57,11 +65,12 @@ pub fn Summary.add(edit self, value: F64) fails Refusal {
 // the batch is taken in.
 pub fn Summary.add_all<T: Any, E>(edit self, records: [T], pick: fn(T) -> F64 fails E)
     fails Refusal | E {
+  claim if succeeds { @count == old @count + records.size } else { identical(self, old self) }
+
   var draft = self
   for index, record in records {
     value = pick(record)
-    if draft.refusal(value) is some(reason) { fail reason.at(index) }
-    _ = draft.update(value)
+    draft.add(value) catch reason { fail reason.at(index) }
   }
 
   self = draft
@@ -69,6 +78,13 @@ pub fn Summary.add_all<T: Any, E>(edit self, records: [T], pick: fn(T) -> F64 fa
 
 // Takes in all that another summary stands for, in constant time.
 pub fn Summary.merge(edit self, other: Summary) fails Refusal {
+  claim fails == (old @count + other.count > Int.max_value())
+  claim if succeeds { @count == old @count + other.count } else { identical(self, old self) }
+  claim if other.count == 0 { identical(self, old self) }
+  claim if old @count == 0 { identical(self, other) }
+  claim never allocates
+  claim cost.steps() <= 1000
+
   if other.count > Int.max_value() - @count { fail :too_many }
   if other.count == 0 { return }
 
@@ -82,24 +98,36 @@ pub fn Summary.merge(edit self, other: Summary) fails Refusal {
 }
 
 pub fn Summary.mean(self) -> F64 fails NoAnswer {
+  claim (fails :too_few) == (@count == 0)
+  claim if succeeds { result.is_finite() }
+
   if @count == 0 { fail :too_few }
-  @center.head * @unit()
+  in_range(@center.head * @unit())
 }
 
 // Divides by n for a population, and by n - 1 for a sample, which needs two measurements.
 pub fn Summary.variance(self, form: Form) -> F64 fails NoAnswer {
+  claim (fails :too_few) == (@count == 0 or (@count == 1 and form == :sample))
+  claim if succeeds { result >= 0.0 and result.is_finite() }
+
   // The unit is applied twice, since its square may be out of range when the answer isn't.
   in_range(@squares / form.divisor(@count) * @unit() * @unit())
 }
 
 // The square root of the variance. It's accurate even if the variance is out of an F64's range.
 pub fn Summary.standard_deviation(self, form: Form) -> F64 fails NoAnswer {
+  claim (fails :too_few) == (@count == 0 or (@count == 1 and form == :sample))
+  claim if succeeds { result >= 0.0 and result.is_finite() }
+
   in_range((@squares / form.divisor(@count)).sqrt() * @unit())
 }
 
 // Is positive if the longer tail is on the high side. The population form is the Fisher-Pearson
 // coefficient g1, and needs two measurements. The sample form is the adjusted G1, and needs three.
 pub fn Summary.skewness(self, form: Form) -> F64 fails NoAnswer {
+  claim (fails :too_few) == (@count < 2 or (@count == 2 and form == :sample))
+  claim if succeeds { result.is_finite() }
+
   if @count < (if form == :sample { 3 } else { 2 }) { fail :too_few }
   if not @has_spread() { fail :no_spread }
 
@@ -123,16 +151,18 @@ internal fn Summary.refusal(self, value: F64) -> Refusal? {
 // This is Welford's update, with Terriberry's term for the cubes. It returns how far the value is
 // from the old mean, in the new unit.
 internal fn Summary.update(edit self, value: F64) -> F64 {
-  if @count == 0 {
+  require @count < Int.max_value()
+
+  @count += 1
+  if @count == 1 {
     @lowest = value
     @highest = value
   }
 
   @widen(value, value)
-  @count += 1
   gap = Wide { head: value / @unit() }.minus(@center)
   step = gap / F64(@count)
-  growth = gap * step * F64(@count - 1)
+  growth = between_groups(gap * gap, @count - 1, 1)
   @cubes += growth * step * F64(@count - 2) - 3.0 * step * @squares
   @squares += growth
   @center = @center.plus(step)
@@ -162,7 +192,7 @@ internal fn combine(larger: Summary, smaller: Summary) -> Summary {
   count = a.count + b.count
   gap = b.center.minus(a.center)
   step = gap / F64(count)
-  growth = gap * step * F64(a.count) * F64(b.count)
+  growth = between_groups(gap * gap, a.count, b.count)
   imbalance = F64(a.count) * b.squares - F64(b.count) * a.squares
   Summary {
     ..a,
@@ -173,8 +203,18 @@ internal fn combine(larger: Summary, smaller: Summary) -> Summary {
   }
 }
 
+// Returns what a sum of squares or products gains when two groups are joined, from the square or
+// product of the gaps between their means.
+internal fn between_groups(gaps: F64, a: Count, b: Count) -> F64 {
+  claim if result < 0.0 { gaps < 0.0 }
+
+  gaps * (F64(a) * F64(b)) / (F64(a) + F64(b))
+}
+
 // Returns this summary in the unit that it will share with `other`.
 fn Summary.widened_for(take self, other: Summary) -> Summary {
+  require @count > 0
+
   var widened = self
   widened.widen(other.lowest, other.highest)
   widened
@@ -182,6 +222,8 @@ fn Summary.widened_for(take self, other: Summary) -> Summary {
 
 // Stretches the range to cover `lowest` and `highest`, and converts to the unit for that range.
 fn Summary.widen(edit self, lowest: F64, highest: F64) {
+  require @count > 0
+
   if @lowest <= lowest and highest <= @highest { return }
 
   old_unit = @unit()
@@ -237,6 +279,10 @@ pub Summary is StandIn {
       return none
     }
 
+    if count == 0 {
+      return if written == Summary().stand_in() { Summary() } else { none }
+    }
+
     summary = Summary {
       count,
       lowest,
@@ -253,8 +299,6 @@ pub Summary is StandIn {
 // Tests what holds of any stream, so that one damaged summary can't spoil all that it's merged
 // into. The limits on the sums are twice as loose as the exact ones, to leave room for rounding.
 fn Summary.is_plausible(self) -> Bool {
-  if @count == 0 { return self == Summary() }
-
   low = @lowest / @unit()
   high = @highest / @unit()
   if not @has_spread() {

@@ -312,3 +312,11 @@ fn Summary.is_plausible(self) -> Bool {
     and width * width / 4.0 <= @squares <= F64(@count) * width * width / 2.0
     and @cubes.abs() <= 2.0 * width * @squares
 }
+
+// Says that the range is exactly that of these values.
+internal spec fn Summary.spans(self, values: [F64]) -> Bool {
+  values.size == 0
+    or (values.all(value => @lowest <= value <= @highest)
+      and values.any(value => value == @lowest)
+      and values.any(value => value == @highest))
+}

@@ -32,7 +32,7 @@ pub NoAnswer is Shown {
   fn text(self) -> Text {
     match self {
       :too_few => "undefined, as there are too few measurements"
-      :no_spread => "undefined, as the measurements are all the same"
+      :no_spread => "undefined, as the measurements (for a line, the x values) are all equal"
       :too_large => "too large for an F64"
     }
   }

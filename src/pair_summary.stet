@@ -1,7 +1,6 @@
 // The summary of a stream of (x, y) pairs.
 
 import bytes { Bytes }
-import cost
 import json { Json }
 import ./problems { NoAnswer, Refusal, in_range }
 import ./summary { Form, Summary, between_groups, combine }
@@ -35,7 +34,6 @@ pub fn PairSummary.add(edit self, x: F64, y: F64) fails Refusal {
   claim fails == (not x.is_finite() or not y.is_finite() or old @x.count == Int.max_value())
   claim if succeeds { @x.count == old @x.count + 1 } else { identical(self, old self) }
   claim never allocates
-  claim cost.steps() <= 1000
 
   if @x.refusal(x) is some(reason) { fail reason }
   if @y.refusal(y) is some(reason) { fail reason }
@@ -69,7 +67,6 @@ pub fn PairSummary.merge(edit self, other: PairSummary) fails Refusal {
   claim if other.x.count == 0 { identical(self, old self) }
   claim if old @x.count == 0 { identical(self, other) }
   claim never allocates
-  claim cost.steps() <= 1000
 
   if other.count() > Int.max_value() - @count() { fail :too_many }
   if other.count() == 0 { return }

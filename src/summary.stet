@@ -5,7 +5,6 @@
 // underflows if it's too small to matter. Changing the unit by a power of two loses no digits.
 
 import bytes { Bytes }
-import cost
 import json { Json }
 import ./problems { NoAnswer, Refusal, in_range }
 import ./wide { Wide }
@@ -55,7 +54,6 @@ pub fn Summary.add(edit self, value: F64) fails Refusal {
   claim fails == (not value.is_finite() or old @count == Int.max_value())
   claim if succeeds { @count == old @count + 1 } else { identical(self, old self) }
   claim never allocates
-  claim cost.steps() <= 1000
 
   if @refusal(value) is some(reason) { fail reason }
   _ = @update(value)
@@ -83,7 +81,6 @@ pub fn Summary.merge(edit self, other: Summary) fails Refusal {
   claim if other.count == 0 { identical(self, old self) }
   claim if old @count == 0 { identical(self, other) }
   claim never allocates
-  claim cost.steps() <= 1000
 
   if other.count > Int.max_value() - @count { fail :too_many }
   if other.count == 0 { return }

@@ -12,3 +12,10 @@
 5. If a statistic is undefined, I'm told so, and never handed a NaN, an infinity or a made-up number.
 6. A NaN or an infinity is refused, and leaves my summary as it was.
 7. A summary never grows, and an update takes constant time, however long the stream.
+
+## Other rules
+- A statistic that's too small for an F64, such as the variance of values near 1e-200, rounds to 0 and isn't reported as a failure.
+- Values are equal only if they're exactly equal, and 0 equals -0. Values that differ in their last digit have a skewness and a line.
+- If there are too few measurements and they're also all equal, the reason given is `:too_few`.
+- A failure of the caller's own picking function passes through, and none of that batch is taken in.
+- A written summary includes its stream's lowest and highest values as they are. Its other numbers are scaled, and are only meant for this package to read.

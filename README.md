@@ -1,2 +1,83 @@
 # runstats
-Mergeable running statistics: the mean, variance, skewness, covariance and fitted line of a stream, in constant space.
+A small summary that stands in for a whole stream of measurements. `Summary` gives their mean, variance and skewness, and `PairSummary` gives the covariance and least-squares line of pairs. An update takes constant time, a summary never grows, and two summaries can be merged.
+
+Add it to your project with `stet add PATH/TO/runstats local/runstats`. Then:
+
+```stet
+import json
+import local/runstats { PairSummary, Summary }
+
+data Sale { price: F64, units: Int }
+
+fn main() {
+  north = [Sale { price: 2.0, units: 10 }, Sale { price: 4.0, units: 6 }]
+  south = [Sale { price: 6.0, units: 2 }]
+
+  // A function picks the number out of each record.
+  var prices = Summary.of(north, sale => sale.price)
+
+  // A summary that was made somewhere else can arrive as JSON.
+  report = json.encode(Summary.of(south, sale => sale.price))
+  prices.merge(json.decode<Summary>(report))
+  Console.print("{prices.mean()} {prices.variance(:sample)}")  // 4 4
+
+  var demand = PairSummary.of(north, sale => sale.price, sale => F64(sale.units))
+  demand.add(6.0, 2.0)  // A stream can also be fed one measurement at a time.
+  Console.print("{demand.slope()} {demand.intercept()}")  // -2 14
+
+  // A statistic that's undefined fails, and says why.
+  skewness = "{Summary().skewness(:sample)}" catch reason { "{reason}" }
+  Console.print(skewness)  // undefined, as there are too few measurements
+}
+```
+
+demo/main.stet is a longer program, with a retailer's shops and a drifting sensor.
+
+## Calls
+| `Summary` | `PairSummary` | What it does |
+|-|-|-|
+| `Summary()` | `PairSummary()` | Makes an empty summary. |
+| `Summary.of(records, pick)` | `PairSummary.of(records, pick_x, pick_y)` | Summarizes records of any type. |
+| `add(value)` | `add(x, y)` | Takes in one measurement. |
+| `add_all(records, pick)` | `add_all(records, pick_x, pick_y)` | Takes in all of a batch, or none of it. |
+| `merge(other)` | `merge(other)` | Takes in another summary. |
+| `count` | `count()` | Says how many there have been. |
+| | `x`, `y` | Each is the `Summary` of one half of the pairs. |
+
+A `form` is `:population` or `:sample`. There's no default, since other libraries disagree on one.
+
+| Statistic | Measurements it needs | Notes |
+|-|-|-|
+| `mean()` | 1 | |
+| `variance(form)`, `standard_deviation(form)`, `covariance(form)` | 1, or 2 for a sample | Divides by n, or by n - 1 for a sample. |
+| `skewness(form)` | 2, or 3 for a sample, not all equal | Fisher-Pearson g1, or the adjusted G1 for a sample. |
+| `slope()`, `intercept()` | 2, with different x values | The line is y = slope * x + intercept. |
+
+A statistic with no value fails with a `NoAnswer`: `:too_few`, `:no_spread` if the values (for a line, the x values) are all equal, or `:too_large` if it doesn't fit in an F64.
+
+A summary that can't take something in fails with a `Refusal`, and stays as it was: `:not_finite` for a NaN or an infinity, `:not_finite_at(index)` for one in a batch, or `:too_many` if the count would pass 2^63 - 1.
+
+Both types can be written as JSON or bytes. Reading refuses one that's plainly impossible, such as one with a negative variance.
+
+## Accuracy
+Every finite F64 is accepted. The updates are Welford's and Chan's, with two additions. The running mean keeps twice an F64's digits, so 1e15 + 4, 7, 13 and 16 have a sample variance of exactly 30. And the sums are scaled by a power of two, so values near 1e300 or 1e-300 still have an accurate standard deviation and skewness.
+
+As with the two-pass formulas, rounding is relative to the data. A statistic that's exactly 0, such as the skewness of symmetric values, may come out as 1e-16.
+
+## What's proved
+- A variance or a standard deviation is never negative.
+- Merging gives the same summary, bit for bit, in either order, and its count is the sum of the two.
+- Merging with an empty summary changes nothing, on either side.
+- `add` refuses exactly the NaNs and infinities, and whatever would overflow the count. A refused `add` or `merge` changes nothing.
+- A statistic is `:too_few` exactly when there are fewer measurements than the table says.
+- Given enough measurements, added one at a time, skewness is `:no_spread` exactly when they're all equal, and the line exactly when the x values are. After a merge or a batch, that's only tested.
+- `add` and `merge` never allocate, and the package's own code never panics.
+- A batch that fails changes nothing. That's proved for records that are Ints, and tested for others.
+
+**Checked on every call:** a statistic is never a NaN or an infinity.
+
+**Only tested:**
+- The statistics match the two-pass formulas, before and after merges, and are `:too_large` only when they overflow. The tests work those out in exact arithmetic, on streams that are huge, tiny, closely spaced or led by an outlier. They allow an error of 1e-13 of the statistic's natural size, which for a covariance is the product of the two standard deviations. A script holds ten million pairs to the same tolerance.
+- A summary reads back exactly from JSON and bytes, and impossible ones are refused.
+
+Constant time isn't proved, but `add` and `merge` have no loops.

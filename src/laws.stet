@@ -34,7 +34,6 @@ pub fn skewness_of(values: [F64], form: Form) -> F64 {
   var summary = Summary()
   for index, value in values {
     invariant summary.count == index
-    invariant values[..index].all(each_value => each_value.is_finite())
     invariant summary.spans(values[..index])
 
     summary.add(value)

@@ -1,4 +1,6 @@
-// Statistics of a stream, kept in a small summary that never grows.
+// Statistics of a stream, kept in a small summary that never grows. A `Summary` has the mean,
+// variance and skewness of single measurements, and a `PairSummary` has the covariance and
+// least-squares line of pairs. Summaries that were made separately can be merged.
 
 pub module
 
@@ -9,7 +11,6 @@ import ./src/problems
 import ./src/summary
 
 pub type Count = summary.Count
-
 pub type Summary = summary.Summary
 pub type PairSummary = pair_summary.PairSummary
 pub type Form = summary.Form

@@ -293,8 +293,8 @@ pub Summary is StandIn {
   }
 }
 
-// Tests what holds of any stream, so that one damaged summary can't spoil all that it's merged
-// into. The limits on the sums are twice as loose as the exact ones, to leave room for rounding.
+// Tests what holds of any stream, so that a NaN or a wild sum can't spread through merges. The
+// limits on the sums are twice as loose as the exact ones, to leave room for rounding.
 fn Summary.is_plausible(self) -> Bool {
   low = @lowest / @unit()
   high = @highest / @unit()

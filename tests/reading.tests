@@ -1,0 +1,144 @@
+// Offers summaries that were made up or damaged, since what's read goes into every later merge.
+
+import bytes { Bytes }
+import json { Json }
+import runstats { PairSummary, Summary }
+import ./checks { merged_pairs, summarize, summarize_points }
+import ./streams { zip }
+
+// These have the layout of a written summary, and none of its rules.
+data Fields is Json, Bytes {
+  count: Int,
+  lowest: F64,
+  highest: F64,
+  center: (F64, F64),
+  squares: F64,
+  cubes: F64,
+}
+
+data PairFields is Json, Bytes { x: Fields, y: Fields, products: F64 }
+
+fn fields_of(summary: Summary) -> Fields { json.decode<Fields>(json.encode(summary)) }
+
+// Also expects JSON and bytes to agree, and each half of a pair to be held to the same rules.
+fn is_read(fields: Fields) -> Bool {
+  from_json = json.try_decode<Summary>(json.encode(fields))
+  expect bytes.try_decode<Summary>(bytes.encode(fields)) == from_json
+
+  level = Fields { ..fields_of(summarize([0.0])), count: fields.count }
+  expect are_read(PairFields { x: fields, y: level, products: 0.0 }) == (from_json is not none)
+  expect are_read(PairFields { x: level, y: fields, products: 0.0 }) == (from_json is not none)
+  from_json is not none
+}
+
+fn are_read(fields: PairFields) -> Bool {
+  from_json = json.try_decode<PairSummary>(json.encode(fields))
+  expect bytes.try_decode<PairSummary>(bytes.encode(fields)) == from_json
+  from_json is not none
+}
+
+fn next_up(value: F64) -> F64 { value.nextafter(F64.infinity()) }
+fn next_down(value: F64) -> F64 { value.nextafter(-F64.infinity()) }
+
+test "a mean outside the range is refused, by however little" {
+  // With so many values, the mean can round to either end. The unit is 1.
+  many = Fields {
+    count: 1 << 60,
+    lowest: 1.0,
+    highest: 1.5,
+    center: (1.0, 0.0),
+    squares: 0.25,
+    cubes: 0.0,
+  }
+
+  expect is_read(many)
+  expect is_read(Fields { ..many, center: (1.5, 0.0) })
+  expect not is_read(Fields { ..many, center: (each(next_down(1.0), next_up(1.5), -1e300), 0.0) })
+}
+
+test "equal values must have that value as their mean, and no spread or skew" {
+  equal = fields_of(summarize(List.filled(each(1, 2, 5), 1.5)))
+  expect is_read(equal)
+  expect not is_read(
+    each(
+      Fields { ..equal, center: (next_up(1.5), 0.0) },
+      Fields { ..equal, center: (next_down(1.5), 0.0) },
+      Fields { ..equal, center: (1.5, 1e-300) },
+      Fields { ..equal, squares: 1e-300 },
+      Fields { ..equal, cubes: 1e-300 },
+      Fields { ..equal, cubes: -1e-300 },
+      Fields { ..equal, highest: 1.25 },
+    )
+  )
+}
+
+// Returns the fields with each of their six floats replaced in turn.
+fn with_one_replaced(fields: Fields, value: F64) -> List<Fields> {
+  [
+    Fields { ..fields, lowest: value },
+    Fields { ..fields, highest: value },
+    Fields { ..fields, center: (value, fields.center.1) },
+    Fields { ..fields, center: (fields.center.0, value) },
+    Fields { ..fields, squares: value },
+    Fields { ..fields, cubes: value },
+  ]
+}
+
+test "a NaN or an infinity is refused in every field" {
+  values = [1.0, 1.0, 4.0]
+  fields = fields_of(summarize(values[..each(0..=3)]))
+  bad = each(F64.nan(), F64.infinity(), -F64.infinity())
+  expect is_read(fields)
+  for forged in with_one_replaced(fields, bad) { expect not is_read(forged) }
+  expect not are_read(PairFields { x: fields, y: fields, products: bad })
+}
+
+test "an empty summary must hold nothing" {
+  empty = fields_of(Summary())
+  for forged in with_one_replaced(empty, each(1.0, -1.0)) { expect not is_read(forged) }
+  expect not are_read(PairFields { x: empty, y: empty, products: 1e-300 })
+}
+
+test "pairs must have as many x values as y values" {
+  two = fields_of(summarize([1.0, 1.0]))
+  other = fields_of(summarize(List.filled(each(0, 1, 3), 1.0)))
+  expect not are_read(PairFields { x: two, y: other, products: 0.0 })
+  expect not are_read(PairFields { x: other, y: two, products: 0.0 })
+}
+
+fn sample_pairs() -> PairSummary {
+  summarize_points(zip([1.1, 2.3, 7.9, 3.3], [-20.0, 0.7, 45.1, 3.0]))
+}
+
+test "bytes that are cut short or run on are refused" {
+  written = bytes.encode(sample_pairs())
+  for size in 0..written.size {
+    expect bytes.try_decode<PairSummary>(written[..size]) is none
+  }
+
+  expect bytes.try_decode<PairSummary>(written + [0]) is none
+  expect bytes.try_decode<Summary>(written) is none
+}
+
+// Some damage gives another possible summary, which no reader could tell from a real one.
+test "bytes with one changed are refused, or give answers that some pairs could have" {
+  written = bytes.encode(sample_pairs())
+  for at in 0..written.size {
+    for byte in 0..256 {
+      var damaged = copy written
+      damaged[at] = u8(byte)
+      pairs = bytes.try_decode<PairSummary>(damaged) else continue
+      check_possible(pairs)
+      check_possible(merged_pairs(pairs, sample_pairs()))
+    }
+  }
+}
+
+fn check_possible(pairs: PairSummary) {
+  for half in [pairs.x, pairs.y] {
+    Fields { lowest, highest, .. } = fields_of(half)
+    expect lowest <= half.mean() <= highest
+    expect 0.0 < half.standard_deviation(:population) <= highest - lowest
+    expect half.skewness(:population) succeeds
+  }
+}

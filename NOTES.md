@@ -3,6 +3,7 @@
 ## Open questions
 - SPEC.md doesn't say how a shop's summary reaches the retailer. We take it that a summary has to be able to leave its process, so it can be written as JSON or bytes.
 - SPEC.md doesn't say which sample skewness it means. We give the adjusted Fisher-Pearson one (G1), as spreadsheets do.
+- Should reading hold a `Summary` to the exact limits on its mean, variance and skewness, as it does a correlation? It would then refuse some made-up summaries that it reads today, and `stet accept` allows that only if old data is given up (`Summary:lost`). We leave that to the owner, and keep the looser limits that README.md lists.
 
 ## Rules that must always hold
 1. I get the answers that the textbook two-pass formulas give, up to rounding, even if my values are huge, tiny, or large and close together.
@@ -12,6 +13,7 @@
 5. If a statistic is undefined, I'm told so, and never handed a NaN, an infinity or a made-up number.
 6. A NaN or an infinity is refused, and leaves my summary as it was.
 7. A summary never grows, and an update takes constant time, however long the stream.
+8. A summary that I write reads back exactly, and one that's outside README.md's limits is refused.
 
 ## Other rules
 - A statistic that's too small for an F64, such as the variance of values near 1e-200, rounds to 0 and isn't reported as a failure.

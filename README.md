@@ -57,7 +57,19 @@ A statistic with no value fails with a `NoAnswer`: `:too_few`, `:no_spread` if t
 
 A summary that can't take something in fails with a `Refusal`, and stays as it was: `:not_finite` for a NaN or an infinity, `:not_finite_at(index)` for one in a batch, or `:too_many` if the count would pass 2^63 - 1.
 
-Both types can be written as JSON or bytes. Reading refuses one that's plainly impossible, such as one with a negative variance.
+## Reading a summary
+Both types can be written as JSON or bytes. A written summary has its count, n, and its lowest and highest values. Reading refuses one that holds a NaN or an infinity, or that breaks a limit below.
+
+| Statistic | What's read | How far that is past the possible |
+|-|-|-|
+| Correlation | Up to 1 + 1e-13 + n × 1e-15 in size, and never over 1.25 | Only as far as rounding can take a long stream: about 1e-6 for a billion pairs |
+| Mean | Anywhere in the range | A real one is at least 1/n of the range from each end |
+| Population variance | From range² / 4n to range² / 2 | Half the least possible, and twice the most |
+| Third moment, which gives the skewness | Up to 2 × range × variance in size | At least twice the most. Two values may have a skewness, which real ones don't |
+
+There's no such room if the values are all equal: the mean must be that value, and the variance, third moment and covariance must be 0. An empty summary must be all zeros.
+
+A summary that's within every limit is read, even if it was made up, or damaged, or no stream has that exact mix of statistics. There's no checksum or signature, so get summaries by a route that you trust.
 
 ## Accuracy
 Every finite F64 is accepted. The updates are Welford's and Chan's, with two additions. The running mean keeps twice an F64's digits, so 1e15 + 4, 7, 13 and 16 have a sample variance of exactly 30. And the sums are scaled by a power of two, so values near 1e300 or 1e-300 still have an accurate standard deviation and skewness.

@@ -3,7 +3,7 @@
 import bytes { Bytes }
 import json { Json }
 import ./problems { NoAnswer, Refusal, in_range }
-import ./summary { Form, Summary, between_groups, combine }
+import ./summary { Count, Form, Summary, between_groups, combine }
 
 pub type PairSummary {
   pub readonly x: Summary = Summary(),
@@ -154,9 +154,14 @@ pub PairSummary is StandIn {
   fn from_stand_in(take written: WrittenPairs) -> PairSummary? {
     WrittenPairs { x, y, products } = written
 
-    // This is the Cauchy-Schwarz inequality, doubled to leave room for rounding.
-    is_plausible = x.count == y.count and products.abs() <= 2.0 * (x.squares * y.squares).sqrt()
+    // This is the Cauchy-Schwarz inequality, which says that a correlation is between -1 and 1.
+    limit = (x.squares * y.squares).sqrt() * (1.0 + rounding_allowance(x.count))
+    is_plausible = x.count == y.count and products.abs() <= limit
     if not is_plausible { return none }
     if x.count == 0 { PairSummary() } else { PairSummary { x, y, products } }
   }
 }
+
+// Returns how far past 1 a correlation may be. Each pair can add its own rounding, so a fixed
+// allowance would refuse the summary of a long stream.
+fn rounding_allowance(count: Count) -> F64 { min(1e-13 + F64(count) * 1e-15, 0.25) }

@@ -2,7 +2,7 @@ import bytes
 import json
 import runstats { PairSummary, Summary }
 import ./checks { merged_pairs, summarize, summarize_points }
-import ./streams { Scatter, zip }
+import ./streams { Scatter, Shape, stream, zip }
 
 // Summaries outlive the programs that wrote them, so this has to stay readable.
 const one_and_three = `{"count":2,"lowest":1,"highest":3,"center":[1,0],"squares":0.5,"cubes":0}`
@@ -27,6 +27,36 @@ test "a summary with a vast count reads back too" (a: Scatter, b: Scatter) {
   var many = summarize_points(a.points())
   for _ in 0..57 { many = merged_pairs(many, many) }
   check_reads_back(merged_pairs(many, summarize_points(b.points())))
+}
+
+test "pairs on an exact line read back, though rounding may take their correlation past 1" {
+  xs = stream(each(Shape.all), each(2, 3, 40, 2000), each(1, 2, 3))
+  factor = each(1.0, 0.3, -0.7)
+  check_reads_back(summarize_points(zip(xs, xs.map(x => factor * x))))
+}
+
+// Two different values take the variance to its limit, and a lone one takes the mean and skewness.
+test "a summary of two different values reads back, in any numbers and order" (
+  shape: Shape,
+  seed: u64,
+  doublings: (Doublings, Doublings),
+  later: List<Bool>,
+) {
+  [a, b] = stream(shape, 2, seed) else panic("two were asked for")
+  var pairs = merged_pairs(repeated(a, b, doublings.0), repeated(b, a, doublings.1))
+  check_reads_back(pairs)
+  for is_first in later {
+    if is_first { pairs.add(a, b) } else { pairs.add(b, a) }
+    check_reads_back(pairs)
+  }
+}
+
+type Doublings = Int where 0 <= it <= 61
+
+fn repeated(x: F64, y: F64, doublings: Doublings) -> PairSummary {
+  var pairs = summarize_points(zip([x], [y]))
+  for _ in 0..doublings { pairs = merged_pairs(pairs, pairs) }
+  pairs
 }
 
 test "a summary that no measurements could have is refused" {

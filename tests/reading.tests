@@ -56,6 +56,17 @@ test "a mean outside the range is refused, by however little" {
   expect not is_read(Fields { ..many, center: (each(next_down(1.0), next_up(1.5), -1e300), 0.0) })
 }
 
+test "the sums are read up to the limits that README.md gives, and no further" {
+  // The range is 1 wide, and so is the unit.
+  four = fields_of(summarize([0.0, 0.0, 1.0, 1.0]))
+  expect is_read(Fields { ..four, squares: each(0.25, 2.0) })
+  expect not is_read(Fields { ..four, squares: each(next_down(0.25), next_up(2.0)) })
+
+  sign = each(1.0, -1.0)
+  expect is_read(Fields { ..four, cubes: sign * 2.0 * four.squares })
+  expect not is_read(Fields { ..four, cubes: sign * next_up(2.0 * four.squares) })
+}
+
 test "equal values must have that value as their mean, and no spread or skew" {
   equal = fields_of(summarize(List.filled(each(1, 2, 5), 1.5)))
   expect is_read(equal)
@@ -106,6 +117,32 @@ test "pairs must have as many x values as y values" {
   expect not are_read(PairFields { x: other, y: two, products: 0.0 })
 }
 
+// Offers pairs whose x and y are each half 1s and half 3s, with this correlation.
+fn is_correlation_read(count: Int, correlation: F64) -> Bool {
+  half = Fields { ..fields_of(summarize([1.0, 3.0])), count, squares: F64(count) / 4.0 }
+  are_read(PairFields { x: half, y: half, products: correlation * half.squares })
+}
+
+test "a correlation may pass 1 or -1 only by the rounding that its count allows" {
+  (count, allowed, refused) = each(
+    (2, 1.0, 1.98),
+    (2, 1.0 + 0.9e-13, 1.0 + 1.1e-13),
+    (1_000_000_000, 1.0 + 0.9e-6, 1.0 + 1.1e-6),
+    (1 << 62, 1.24, 1.26),
+  )
+
+  sign = each(1.0, -1.0)
+  expect is_correlation_read(count, sign * allowed)
+  expect not is_correlation_read(count, sign * refused)
+}
+
+test "if either half is constant, the covariance must be 0" {
+  level = fields_of(summarize([1.0, 1.0]))
+  varied = fields_of(summarize([1.0, 3.0]))
+  expect not are_read(PairFields { x: level, y: varied, products: 1e-300 })
+  expect not are_read(PairFields { x: varied, y: level, products: 1e-300 })
+}
+
 fn sample_pairs() -> PairSummary {
   summarize_points(zip([1.1, 2.3, 7.9, 3.3], [-20.0, 0.7, 45.1, 3.0]))
 }
@@ -121,7 +158,7 @@ test "bytes that are cut short or run on are refused" {
 }
 
 // Some damage gives another possible summary, which no reader could tell from a real one.
-test "bytes with one changed are refused, or give answers that some pairs could have" {
+test "bytes with one changed are refused, or give answers within the limits" {
   written = bytes.encode(sample_pairs())
   for at in 0..written.size {
     for byte in 0..256 {
@@ -141,4 +178,13 @@ fn check_possible(pairs: PairSummary) {
     expect 0.0 < half.standard_deviation(:population) <= highest - lowest
     expect half.skewness(:population) succeeds
   }
+
+  correlation = (
+    pairs.slope() * pairs.x.standard_deviation(:population)
+      / pairs.y.standard_deviation(:population)
+  ) catch :too_large {
+    return
+  }
+
+  expect correlation.abs() <= 1.0 + 2e-13
 }

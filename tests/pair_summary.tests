@@ -89,6 +89,41 @@ test "a merge matches the textbook in either order, and can be added to" (
   check_pairs(both, a.points() + b.points() + later.points())
 }
 
+test "a merge keeps the digits of each mean that an F64 can't hold" {
+  // The two means are 1/3 and 5/3 past the offset, where an F64 moves in steps of 1/8.
+  (x_offset, y_offset) = each((1e15, 0.0), (0.0, 1e15), (1e15, -1e15))
+  points = zip(
+    [0.0, 0.0, 1.0, 1.0, 2.0, 2.0].map(x => x_offset + x),
+    [1.0, 0.0, 0.0, 2.0, 1.0, 2.0].map(y => y_offset + y),
+  )
+
+  both = merged_pairs(summarize_points(points[..3]), summarize_points(points[3..]))
+  expect both.covariance(:population).is_near(1.0 / 3.0, 1e-15)
+  check_pairs(both, points)
+}
+
+// Streams that are drawn separately are seldom close together, so these cut one stream in parts.
+test "every two kinds of stream can be cut and merged" {
+  points = zip(stream(each(Shape.all), 12, 4), stream(each(Shape.all), 12, 4))
+  cut = each(1, 5)
+  check_pairs(
+    merged_pairs(summarize_points(points[..cut]), summarize_points(points[cut..])),
+    points,
+  )
+}
+
+fn summarize_by_halves(points: [Point]) -> PairSummary {
+  if points.size <= 1 { return summarize_points(points) }
+  half = points.size / 2
+  merged_pairs(summarize_by_halves(points[..half]), summarize_by_halves(points[half..]))
+}
+
+test "a deep tree of merges matches the textbook" {
+  shape = each(Shape.all)
+  points = zip(stream(shape, 300, 5), stream(shape, 300, 6))
+  check_pairs(summarize_by_halves(points), points)
+}
+
 test "merging with an empty summary changes nothing" (scatter: Scatter) {
   pairs = summarize_points(scatter.points())
   expect merged_pairs(pairs, PairSummary()) == pairs

@@ -27,7 +27,7 @@ pub fn merge_pairs_both_ways(a: PairSummary, b: PairSummary) -> (PairSummary, Pa
 
 pub fn skewness_of(values: [F64], form: Form) -> F64 {
   claim (fails Refusal) == values.any(value => not value.is_finite())
-  claim if not (fails Refusal) and values.size >= 3 {
+  claim if not (fails Refusal) and values.size >= (if form == :sample { 3 } else { 2 }) {
     (fails NoAnswer.no_spread) == values.all(value => value == values[0])
   }
 
@@ -58,4 +58,53 @@ pub fn line_through(points: [(F64, F64)], wants_slope: Bool) -> F64 {
   }
 
   if wants_slope { pairs.slope() } else { pairs.intercept() }
+}
+
+// `add`, `add_all` and `merge` each claim that the new range is that of the old ends and whatever
+// came in. So after any mix of them, the range is that of all the measurements.
+pub proof fn ends_stand_for_values(part: Summary, values: [F64], whole: Summary, others: [F64]) {
+  require part.count == values.size, part.spans(values)
+
+  claim whole.spans(part.ends() + others) == whole.spans(values + others)
+}
+
+// Each shop summarizes its own batch, and the summaries are merged.
+pub fn skewness_across(shops: [List<F64>], form: Form) -> F64 {
+  spec values = shops.flat_map(shop => shop)
+
+  claim if values.size <= Int.max_value() {
+    (fails Refusal) == values.any(value => not value.is_finite())
+  }
+
+  claim if not (fails Refusal) and values.size >= (if form == :sample { 3 } else { 2 }) {
+    (fails NoAnswer.no_spread) == values.all(value => value == values[0])
+  }
+
+  var total = Summary()
+  for index, shop in shops {
+    invariant total.count == shops[..index].flat_map(seen => seen).size
+    invariant total.spans(shops[..index].flat_map(seen => seen))
+
+    total.merge(Summary.of(shop, value => value))
+  }
+
+  total.skewness(form)
+}
+
+pub fn line_across(shops: [List<(F64, F64)>], wants_slope: Bool) -> F64 {
+  spec xs = shops.flat_map(shop => shop.map(point => point.0))
+
+  claim if not (fails Refusal) and xs.size >= 2 {
+    (fails NoAnswer.no_spread) == xs.all(x => x == xs[0])
+  }
+
+  var total = PairSummary()
+  for index, shop in shops {
+    invariant total.count() == shops[..index].flat_map(seen => seen.map(point => point.0)).size
+    invariant total.x.spans(shops[..index].flat_map(seen => seen.map(point => point.0)))
+
+    total.merge(PairSummary.of(shop, point => point.0, point => point.1))
+  }
+
+  if wants_slope { total.slope() } else { total.intercept() }
 }

@@ -33,6 +33,7 @@ pub fn PairSummary.of<T: Any, E>(
 pub fn PairSummary.add(edit self, x: F64, y: F64) fails Refusal {
   claim fails == (not x.is_finite() or not y.is_finite() or old @x.count == Int.max_value())
   claim if succeeds { @x.count == old @x.count + 1 } else { identical(self, old self) }
+  claim if succeeds { @x.spans((old @x).ends() + [x]) }
   claim never allocates
 
   if @x.refusal(x) is some(reason) { fail reason }
@@ -49,9 +50,14 @@ pub fn PairSummary.add_all<T: Any, E>(
   pick_y: fn(T) -> F64 fails E,
 ) fails Refusal | E {
   claim if succeeds { @x.count == old @x.count + records.size } else { identical(self, old self) }
+  claim if succeeds {
+    @x.spans((old @x).ends() + records.map(record => pick_x(record)))
+  }
 
   var draft = self
   for index, record in records {
+    invariant draft.x.spans(@x.ends() + records[..index].map(seen => pick_x(seen)))
+
     x = pick_x(record)
     y = pick_y(record)
     draft.add(x, y) catch reason { fail reason.at(index) }
@@ -64,6 +70,7 @@ pub fn PairSummary.add_all<T: Any, E>(
 pub fn PairSummary.merge(edit self, other: PairSummary) fails Refusal {
   claim fails == (old @x.count + other.x.count > Int.max_value())
   claim if succeeds { @x.count == old @x.count + other.x.count } else { identical(self, old self) }
+  claim if succeeds { @x.spans((old @x).ends() + other.x.ends()) }
   claim if other.x.count == 0 { identical(self, old self) }
   claim if old @x.count == 0 { identical(self, other) }
   claim never allocates
@@ -95,6 +102,7 @@ pub fn PairSummary.covariance(self, form: Form) -> F64 fails NoAnswer {
 // The slope of the least-squares line, y = slope * x + intercept. It needs two different x values.
 pub fn PairSummary.slope(self) -> F64 fails NoAnswer {
   claim (fails :too_few) == (@x.count < 2)
+  claim (fails :no_spread) == (@x.count >= 2 and @x.ends()[0] == @x.ends()[1])
   claim if succeeds { result.is_finite() }
 
   in_range(@slope_in_units().ldexp(@y.unit_exponent() - @x.unit_exponent()))
@@ -103,6 +111,7 @@ pub fn PairSummary.slope(self) -> F64 fails NoAnswer {
 // The height of the least-squares line where x is 0. It's defined whenever the slope is.
 pub fn PairSummary.intercept(self) -> F64 fails NoAnswer {
   claim (fails :too_few) == (@x.count < 2)
+  claim (fails :no_spread) == (@x.count >= 2 and @x.ends()[0] == @x.ends()[1])
   claim if succeeds { result.is_finite() }
 
   in_range((@y.center.head - @slope_in_units() * @x.center.head) * @y.unit())
@@ -115,7 +124,7 @@ fn PairSummary.slope_in_units(self) -> F64 fails NoAnswer {
 }
 
 fn PairSummary.update(edit self, new_x: F64, new_y: F64) {
-  require @count() < Int.max_value()
+  require @count() < Int.max_value(), new_x.is_finite(), new_y.is_finite()
 
   var x = @x, y = @y
   x_gap = x.update(new_x)

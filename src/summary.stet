@@ -37,6 +37,7 @@ pub type Summary {
 }
   claim if @count == 0 { identical(self, Summary {}) }
   claim not (@squares < 0.0)
+  claim @lowest.is_finite() and @highest.is_finite() and @lowest <= @highest
 
 // Returns the summary of no measurements.
 pub fn Summary.new() -> Summary { Summary {} }
@@ -53,6 +54,7 @@ pub fn Summary.of<T: Any, E>(records: [T], pick: fn(T) -> F64 fails E) -> Summar
 pub fn Summary.add(edit self, value: F64) fails Refusal {
   claim fails == (not value.is_finite() or old @count == Int.max_value())
   claim if succeeds { @count == old @count + 1 } else { identical(self, old self) }
+  claim if succeeds { @spans((old self).ends() + [value]) }
   claim never allocates
 
   if @refusal(value) is some(reason) { fail reason }
@@ -64,9 +66,14 @@ pub fn Summary.add(edit self, value: F64) fails Refusal {
 pub fn Summary.add_all<T: Any, E>(edit self, records: [T], pick: fn(T) -> F64 fails E)
     fails Refusal | E {
   claim if succeeds { @count == old @count + records.size } else { identical(self, old self) }
+  claim if succeeds {
+    @spans((old self).ends() + records.map(record => pick(record)))
+  }
 
   var draft = self
   for index, record in records {
+    invariant draft.spans(@ends() + records[..index].map(seen => pick(seen)))
+
     value = pick(record)
     draft.add(value) catch reason { fail reason.at(index) }
   }
@@ -78,6 +85,7 @@ pub fn Summary.add_all<T: Any, E>(edit self, records: [T], pick: fn(T) -> F64 fa
 pub fn Summary.merge(edit self, other: Summary) fails Refusal {
   claim fails == (old @count + other.count > Int.max_value())
   claim if succeeds { @count == old @count + other.count } else { identical(self, old self) }
+  claim if succeeds { @spans((old self).ends() + other.ends()) }
   claim if other.count == 0 { identical(self, old self) }
   claim if old @count == 0 { identical(self, other) }
   claim never allocates
@@ -123,6 +131,7 @@ pub fn Summary.standard_deviation(self, form: Form) -> F64 fails NoAnswer {
 // coefficient g1, and needs two measurements. The sample form is the adjusted G1, and needs three.
 pub fn Summary.skewness(self, form: Form) -> F64 fails NoAnswer {
   claim (fails :too_few) == (@count < 2 or (@count == 2 and form == :sample))
+  claim (fails :no_spread) == (not (fails :too_few) and @lowest == @highest)
   claim if succeeds { result.is_finite() }
 
   if @count < (if form == :sample { 3 } else { 2 }) { fail :too_few }
@@ -148,7 +157,7 @@ internal fn Summary.refusal(self, value: F64) -> Refusal? {
 // This is Welford's update, with Terriberry's term for the cubes. It returns how far the value is
 // from the old mean, in the new unit.
 internal fn Summary.update(edit self, value: F64) -> F64 {
-  require @count < Int.max_value()
+  require @count < Int.max_value(), value.is_finite()
 
   @count += 1
   if @count == 1 {
@@ -219,7 +228,7 @@ fn Summary.widened_for(take self, other: Summary) -> Summary {
 
 // Stretches the range to cover `lowest` and `highest`, and converts to the unit for that range.
 fn Summary.widen(edit self, lowest: F64, highest: F64) {
-  require @count > 0
+  require @count > 0, lowest.is_finite(), highest.is_finite()
 
   if @lowest <= lowest and highest <= @highest { return }
 
@@ -316,4 +325,9 @@ internal spec fn Summary.spans(self, values: [F64]) -> Bool {
     or (values.all(value => @lowest <= value <= @highest)
       and values.any(value => value == @lowest)
       and values.any(value => value == @highest))
+}
+
+// Returns the lowest and the highest measurement, if there are any.
+internal spec fn Summary.ends(self) -> [F64] {
+  if @count == 0 { [] } else { [@lowest, @highest] }
 }

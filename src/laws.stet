@@ -25,6 +25,29 @@ pub fn merge_pairs_both_ways(a: PairSummary, b: PairSummary) -> (PairSummary, Pa
   (a_first, b_first)
 }
 
+// A batch is refused exactly when it has to be, and names its first bad record.
+pub fn add_batch(edit summary: Summary, values: [F64]) {
+  spec first_bad = values.find_where(value => not value.is_finite())
+
+  claim fails == (first_bad is not none or old summary.count + values.size > Int.max_value())
+  claim if old summary.count + values.size <= Int.max_value() and first_bad is some(index) {
+    fails :not_finite_at(named) and named == index
+  }
+
+  summary.add_all(values, value => value)
+}
+
+pub fn add_pair_batch(edit pairs: PairSummary, points: [(F64, F64)]) {
+  spec first_bad = points.find_where(point => not point.0.is_finite() or not point.1.is_finite())
+
+  claim fails == (first_bad is not none or old pairs.count() + points.size > Int.max_value())
+  claim if old pairs.count() + points.size <= Int.max_value() and first_bad is some(index) {
+    fails :not_finite_at(named) and named == index
+  }
+
+  pairs.add_all(points, point => point.0, point => point.1)
+}
+
 pub fn skewness_of(values: [F64], form: Form) -> F64 {
   claim (fails Refusal) == values.any(value => not value.is_finite())
   claim if not (fails Refusal) and values.size >= (if form == :sample { 3 } else { 2 }) {

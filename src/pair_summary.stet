@@ -32,6 +32,9 @@ pub fn PairSummary.of<T: Any, E>(
 // Takes in one pair, in constant time. If either half is refused, neither is taken in.
 pub fn PairSummary.add(edit self, x: F64, y: F64) fails Refusal {
   claim fails == (not x.is_finite() or not y.is_finite() or old @x.count == Int.max_value())
+  claim if fails { (fails :not_finite) or (fails :too_many) }
+  claim if fails :not_finite { not x.is_finite() or not y.is_finite() }
+  claim if fails :too_many { old @x.count == Int.max_value() }
   claim if succeeds { @x.count == old @x.count + 1 } else { identical(self, old self) }
   claim if succeeds { @x.spans((old @x).ends() + [x]) }
   claim never allocates
@@ -69,6 +72,7 @@ pub fn PairSummary.add_all<T: Any, E>(
 // Takes in all that another summary stands for, in constant time.
 pub fn PairSummary.merge(edit self, other: PairSummary) fails Refusal {
   claim fails == (old @x.count + other.x.count > Int.max_value())
+  claim if fails { fails :too_many }
   claim if succeeds { @x.count == old @x.count + other.x.count } else { identical(self, old self) }
   claim if succeeds { @x.spans((old @x).ends() + other.x.ends()) }
   claim if other.x.count == 0 { identical(self, old self) }
@@ -93,6 +97,7 @@ pub fn PairSummary.count(self) -> Int { @x.count }
 // Divides by n for a population, and by n - 1 for a sample, which needs two pairs.
 pub fn PairSummary.covariance(self, form: Form) -> F64 fails NoAnswer {
   claim (fails :too_few) == (@x.count == 0 or (@x.count == 1 and form == :sample))
+  claim never (fails :no_spread)
   claim if succeeds { result.is_finite() }
 
   // The units are applied in one step, since either alone may take the answer out of range.

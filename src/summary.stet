@@ -53,6 +53,10 @@ pub fn Summary.of<T: Any, E>(records: [T], pick: fn(T) -> F64 fails E) -> Summar
 // Takes in one measurement, in constant time.
 pub fn Summary.add(edit self, value: F64) fails Refusal {
   claim fails == (not value.is_finite() or old @count == Int.max_value())
+  claim if fails {
+    if value.is_finite() { fails :too_many } else { fails :not_finite }
+  }
+
   claim if succeeds { @count == old @count + 1 } else { identical(self, old self) }
   claim if succeeds { @spans((old self).ends() + [value]) }
   claim never allocates
@@ -84,6 +88,7 @@ pub fn Summary.add_all<T: Any, E>(edit self, records: [T], pick: fn(T) -> F64 fa
 // Takes in all that another summary stands for, in constant time.
 pub fn Summary.merge(edit self, other: Summary) fails Refusal {
   claim fails == (old @count + other.count > Int.max_value())
+  claim if fails { fails :too_many }
   claim if succeeds { @count == old @count + other.count } else { identical(self, old self) }
   claim if succeeds { @spans((old self).ends() + other.ends()) }
   claim if other.count == 0 { identical(self, old self) }
@@ -104,6 +109,7 @@ pub fn Summary.merge(edit self, other: Summary) fails Refusal {
 
 pub fn Summary.mean(self) -> F64 fails NoAnswer {
   claim (fails :too_few) == (@count == 0)
+  claim never (fails :no_spread)
   claim if succeeds { result.is_finite() }
 
   if @count == 0 { fail :too_few }
@@ -113,6 +119,7 @@ pub fn Summary.mean(self) -> F64 fails NoAnswer {
 // Divides by n for a population, and by n - 1 for a sample, which needs two measurements.
 pub fn Summary.variance(self, form: Form) -> F64 fails NoAnswer {
   claim (fails :too_few) == (@count == 0 or (@count == 1 and form == :sample))
+  claim never (fails :no_spread)
   claim if succeeds { result >= 0.0 and result.is_finite() }
 
   // The unit is applied twice, since its square may be out of range when the answer isn't.
@@ -122,6 +129,7 @@ pub fn Summary.variance(self, form: Form) -> F64 fails NoAnswer {
 // The square root of the variance. It's accurate even if the variance is out of an F64's range.
 pub fn Summary.standard_deviation(self, form: Form) -> F64 fails NoAnswer {
   claim (fails :too_few) == (@count == 0 or (@count == 1 and form == :sample))
+  claim never (fails :no_spread)
   claim if succeeds { result >= 0.0 and result.is_finite() }
 
   in_range((@squares / form.divisor(@count)).sqrt() * @unit())

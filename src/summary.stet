@@ -4,12 +4,18 @@
 // that unit every measurement is between -2 and 2, so a square or a cube can't overflow, and only
 // underflows if it's too small to matter. Changing the unit by a power of two loses no digits.
 
+part summary_lemmas
+
 import bytes { Bytes }
 import json { Json }
 import ./problems { NoAnswer, Refusal, in_range }
 import ./wide { Wide }
 
 pub type Count = Int where it >= 0
+
+// The proofs that no sum overflows allow for the worst rounding at every step, so they stop at this
+// count. The code has no such limit.
+internal const proved_count = 10_000_000_000_000
 
 // Whether the measurements are all that there are, or a sample that stands for a larger population.
 pub type Form = population | sample
@@ -38,6 +44,13 @@ pub type Summary {
   claim if @count == 0 { identical(self, Summary {}) }
   claim not (@squares < 0.0)
   claim @lowest.is_finite() and @highest.is_finite() and @lowest <= @highest
+
+  // No sum is a NaN or an infinity. The limits are loose, but each step can be proved to keep them.
+  claim if 1 <= @count <= proved_count {
+    is_bounded_mean(@center, @count)
+      and is_bounded_sum(@squares, squares_limit, @count)
+      and is_bounded_sum(@cubes, cubes_limit, @count)
+  }
 
 // Returns the summary of no measurements.
 pub fn Summary.new() -> Summary { Summary {} }
@@ -110,29 +123,44 @@ pub fn Summary.merge(edit self, other: Summary) fails Refusal {
 pub fn Summary.mean(self) -> F64 fails NoAnswer {
   claim (fails :too_few) == (@count == 0)
   claim never (fails :no_spread)
-  claim if succeeds { result.is_finite() }
+  claim if 1 <= @count <= proved_count { succeeds }
+  claim if succeeds { result.is_finite() and @lowest <= result <= @highest }
 
   if @count == 0 { fail :too_few }
-  in_range(@center.head * @unit())
+
+  // An end of the range may be too small to tell from 0 in the summary's unit.
+  in_range((@center.head * @unit()).clamp(@lowest, @highest))
 }
 
 // Divides by n for a population, and by n - 1 for a sample, which needs two measurements.
 pub fn Summary.variance(self, form: Form) -> F64 fails NoAnswer {
   claim (fails :too_few) == (@count == 0 or (@count == 1 and form == :sample))
   claim never (fails :no_spread)
+  claim if fails :too_large {
+    @count > proved_count or @lowest < -1e140 or @highest > 1e140
+  }
+
   claim if succeeds { result >= 0.0 and result.is_finite() }
 
   // The unit is applied twice, since its square may be out of range when the answer isn't.
-  in_range(@squares / form.divisor(@count) * @unit() * @unit())
+  in_units = @squares / form.divisor(@count)
+  proof scales_back(in_units, @unit())
+  in_range(in_units * @unit() * @unit())
 }
 
 // The square root of the variance. It's accurate even if the variance is out of an F64's range.
 pub fn Summary.standard_deviation(self, form: Form) -> F64 fails NoAnswer {
   claim (fails :too_few) == (@count == 0 or (@count == 1 and form == :sample))
   claim never (fails :no_spread)
+  claim if fails :too_large {
+    @count > proved_count or @lowest < -1e140 or @highest > 1e140
+  }
+
   claim if succeeds { result >= 0.0 and result.is_finite() }
 
-  in_range((@squares / form.divisor(@count)).sqrt() * @unit())
+  in_units = (@squares / form.divisor(@count)).sqrt()
+  proof scales_back(in_units, @unit())
+  in_range(in_units * @unit())
 }
 
 // Is positive if the longer tail is on the high side. The population form is the Fisher-Pearson
@@ -167,6 +195,7 @@ internal fn Summary.refusal(self, value: F64) -> Refusal? {
 internal fn Summary.update(edit self, value: F64) -> F64 {
   require @count < Int.max_value(), value.is_finite()
 
+  proof limits_grow(@count)
   @count += 1
   if @count == 1 {
     @lowest = value
@@ -174,9 +203,11 @@ internal fn Summary.update(edit self, value: F64) -> F64 {
   }
 
   @widen(value, value)
+  proof fits_unit(@lowest, @highest, value)
   gap = Wide { head: value / @unit() }.minus(@center)
   step = gap / F64(@count)
   growth = between_groups(gap * gap, @count - 1, 1)
+  proof update_stays_bounded(@center, @squares, @cubes, @count, value / @unit())
   @cubes += growth * step * F64(@count - 2) - 3.0 * step * @squares
   @squares += growth
   @center = @center.plus(step)
@@ -208,6 +239,7 @@ internal fn combine(larger: Summary, smaller: Summary) -> Summary {
   step = gap / F64(count)
   growth = between_groups(gap * gap, a.count, b.count)
   imbalance = F64(a.count) * b.squares - F64(b.count) * a.squares
+  proof combine_stays_bounded(a, b)
   Summary {
     ..a,
     count,
@@ -221,6 +253,9 @@ internal fn combine(larger: Summary, smaller: Summary) -> Summary {
 // product of the gaps between their means.
 internal fn between_groups(gaps: F64, a: Count, b: Count) -> F64 {
   claim if result < 0.0 { gaps < 0.0 }
+  claim if gaps.abs() <= 30.0 and a <= proved_count and 1 <= b <= proved_count {
+    result.abs() <= 4e14
+  }
 
   gaps * (F64(a) * F64(b)) / (F64(a) + F64(b))
 }
@@ -238,20 +273,34 @@ fn Summary.widened_for(take self, other: Summary) -> Summary {
 fn Summary.widen(edit self, lowest: F64, highest: F64) {
   require @count > 0, lowest.is_finite(), highest.is_finite()
 
+  claim if @count <= proved_count {
+    @center.head.abs() <= (old @center).head.abs()
+      and @center.tail.abs() <= (old @center).tail.abs()
+      and @squares.abs() <= (old @squares).abs()
+      and @cubes.abs() <= (old @cubes).abs()
+  }
+
   if @lowest <= lowest and highest <= @highest { return }
 
   old_unit = @unit()
   @lowest = min(@lowest, lowest)
   @highest = max(@highest, highest)
   ratio = old_unit / @unit()
+  prove old_unit <= @unit()
+  prove 0.0 <= ratio <= 1.0
+  proof shrinks(@center.head, ratio)
+  proof shrinks(@center.tail, ratio)
+  proof shrinks(@squares, ratio)
+  proof shrinks(@cubes, ratio)
   @center = @center.times(ratio)
   @squares = @squares * ratio * ratio
   @cubes = @cubes * ratio * ratio * ratio
 }
 
-// Returns the largest magnitude so far, rounded down to a power of two by dropping its fraction.
-internal fn Summary.unit(self) -> F64 {
-  magnitude = max(@lowest.abs(), @highest.abs())
+internal fn Summary.unit(self) -> F64 { unit_for(max(@lowest.abs(), @highest.abs())) }
+
+// Rounds down to a power of two, by dropping the fraction.
+fn unit_for(magnitude: F64) -> F64 {
   max(F64.from_bits(magnitude.bits() & 0x7ff0_0000_0000_0000), F64.smallest_normal())
 }
 
@@ -297,7 +346,8 @@ pub Summary is StandIn {
       return if written == Summary().stand_in() { Summary() } else { none }
     }
 
-    summary = Summary {
+    if not written.is_plausible() { return none }
+    Summary {
       count,
       lowest,
       highest,
@@ -305,24 +355,28 @@ pub Summary is StandIn {
       squares,
       cubes,
     }
-
-    if summary.is_plausible() { summary } else { none }
   }
 }
 
 // Tests what holds of any stream, so that a NaN or a wild sum can't spread through merges. The
 // limits on the sums are twice as loose as the exact ones, to leave room for rounding.
-fn Summary.is_plausible(self) -> Bool {
-  low = @lowest / @unit()
-  high = @highest / @unit()
-  if not @has_spread() {
-    return @center == Wide { head: low } and @squares == 0.0 and @cubes == 0.0
+fn Written.is_plausible(self) -> Bool {
+  require @lowest.is_finite(), @highest.is_finite(), @lowest <= @highest
+
+  unit = unit_for(max(@lowest.abs(), @highest.abs()))
+  proof fits_unit(@lowest, @highest, @lowest)
+  proof fits_unit(@lowest, @highest, @highest)
+  low = @lowest / unit
+  high = @highest / unit
+  (head, tail) = @center
+  if @lowest == @highest {
+    return head == low and tail == 0.0 and @squares == 0.0 and @cubes == 0.0
   }
 
   width = high - low
   @count >= 2
-    and low <= @center.head <= high
-    and @center.head + @center.tail == @center.head
+    and low <= head <= high
+    and head + tail == head
     and width * width / 4.0 <= @squares <= F64(@count) * width * width / 2.0
     and @cubes.abs() <= 2.0 * width * @squares
 }
@@ -338,4 +392,18 @@ internal spec fn Summary.spans(self, values: [F64]) -> Bool {
 // Returns the lowest and the highest measurement, if there are any.
 internal spec fn Summary.ends(self) -> [F64] {
   if @count == 0 { [] } else { [@lowest, @highest] }
+}
+
+// The mean is between -2 and 2, apart from the rounding of each measurement so far.
+internal spec fn is_bounded_mean(center: Wide, count: Count) -> Bool {
+  center.head.abs() <= 2.0 + F64(count) * 5e-14 and center.tail.abs() <= 1e-14
+}
+
+// How much of each sum there may be for each measurement.
+internal const squares_limit = 1e15
+internal const cubes_limit = 1e32
+
+// Taking off a half leaves room for what a sum gains when two groups are joined.
+internal spec fn is_bounded_sum(sum: F64, limit: F64, count: Count) -> Bool {
+  sum.abs() <= limit * (F64(count) - 0.5)
 }

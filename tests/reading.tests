@@ -56,6 +56,12 @@ test "a mean outside the range is refused, by however little" {
   expect not is_read(Fields { ..many, center: (each(next_down(1.0), next_up(1.5), -1e300), 0.0) })
 }
 
+test "a mean stays in the range even if one end is too small for the summary's unit" {
+  sign = each(1.0, -1.0)
+  forged = Fields { ..fields_of(summarize([sign * 1e-300, sign * 1e300])), center: (0.0, 0.0) }
+  expect json.decode<Summary>(json.encode(forged)).mean() == sign * 1e-300
+}
+
 test "the sums are read up to the limits that README.md gives, and no further" {
   // The range is 1 wide, and so is the unit.
   four = fields_of(summarize([0.0, 0.0, 1.0, 1.0]))

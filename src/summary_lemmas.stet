@@ -1,0 +1,224 @@
+// The proof that a summary's sums stay finite. Values are small in the summary's unit, a change of
+// unit only shrinks the sums, and each update or merge adds a limited amount to them.
+
+part of summary
+
+// Returns the largest F64 that has these bits as its exponent.
+spec fn largest_with(exponent: Int) -> F64 {
+  require 0 <= exponent < 2047
+
+  F64.from_bits((u64(exponent) << 52) | 0x000f_ffff_ffff_ffff)
+}
+
+// In the summary's unit, every value in its range is between -2 and 2.
+proof fn fits_unit(lowest: F64, highest: F64, value: F64) {
+  require lowest.is_finite(), highest.is_finite(), lowest <= value <= highest
+
+  spec magnitude = max(lowest.abs(), highest.abs())
+
+  claim (value / unit_for(magnitude)).abs() <= 2.0
+
+  magnitude_fits_unit(magnitude)
+  division_keeps_sizes(value, magnitude, unit_for(magnitude))
+}
+
+proof fn magnitude_fits_unit(magnitude: F64) {
+  require magnitude >= 0.0, magnitude.is_finite()
+
+  claim magnitude / unit_for(magnitude) <= 2.0
+
+  exponent = Int((magnitude.bits() & 0x7ff0_0000_0000_0000) >> 52)
+  prove 0 <= exponent < 2047
+  prove magnitude <= largest_with(exponent)
+  prove identical(unit_for(magnitude), unit_for(largest_with(exponent)))
+  largest_fits_unit(exponent)
+  division_keeps_order(magnitude, largest_with(exponent), unit_for(magnitude))
+}
+
+proof fn largest_fits_unit(exponent: Int) {
+  require 0 <= exponent < 2047
+
+  claim largest_with(exponent) / unit_for(largest_with(exponent)) <= 2.0
+
+  // There are few enough exponents to work out each one.
+  prove every other in 0..2047 { largest_with(other) / unit_for(largest_with(other)) <= 2.0 }
+}
+
+proof fn division_keeps_order(a: F64, b: F64, unit: F64) {
+  require a <= b, unit > 0.0, unit.is_finite()
+
+  claim a / unit <= b / unit
+}
+
+proof fn division_keeps_sizes(value: F64, magnitude: F64, unit: F64) {
+  require value.abs() <= magnitude, unit > 0.0, unit.is_finite(), magnitude / unit <= 2.0
+
+  claim (value / unit).abs() <= 2.0
+}
+
+// A change of unit multiplies a sum by the ratio once for each power.
+proof fn shrinks(sum: F64, ratio: F64) {
+  require 0.0 <= ratio <= 1.0
+
+  claim if sum.abs() <= 1e58 {
+    (sum * ratio).abs() <= sum.abs()
+      and (sum * ratio * ratio).abs() <= sum.abs()
+      and (sum * ratio * ratio * ratio).abs() <= sum.abs()
+  }
+
+  if sum.abs() <= 1e58 {
+    shrinks_once(sum, ratio)
+    shrinks_once(sum * ratio, ratio)
+    shrinks_once(sum * ratio * ratio, ratio)
+  }
+}
+
+proof fn shrinks_once(sum: F64, ratio: F64) {
+  require 0.0 <= ratio <= 1.0, sum.abs() <= 1e58
+
+  claim (sum * ratio).abs() <= sum.abs()
+
+  if sum > 0.0 {
+    prove 0.0 <= sum * ratio <= sum
+  } else if sum < 0.0 {
+    prove sum <= sum * ratio <= 0.0
+  }
+}
+
+proof fn limits_grow(count: Count) {
+  claim if count < proved_count {
+    F64(count) * 5e-14 <= F64(count + 1) * 5e-14
+      and squares_limit * (F64(count) - 0.5) <= squares_limit * (F64(count + 1) - 0.5)
+      and cubes_limit * (F64(count) - 0.5) <= cubes_limit * (F64(count + 1) - 0.5)
+  }
+}
+
+// This and the next lemma repeat the formulas of `update` and `combine`, and have to follow them.
+// Here the count already includes the new value.
+proof fn update_stays_bounded(center: Wide, squares: F64, cubes: F64, count: Count, value: F64) {
+  require count >= 1, value.abs() <= 2.0
+  require if count == 1 { center == Wide {} and squares == 0.0 and cubes == 0.0 }
+  require if 2 <= count <= proved_count {
+    is_bounded_mean(center, count - 1)
+      and is_bounded_sum(squares, squares_limit, count - 1)
+      and is_bounded_sum(cubes, cubes_limit, count - 1)
+  }
+
+  spec gap = Wide { head: value }.minus(center)
+  spec step = gap / F64(count)
+  spec growth = between_groups(gap * gap, count - 1, 1)
+
+  claim if count <= proved_count { gap.abs() <= 5.1 }
+  claim if count <= proved_count { is_bounded_mean(center.plus(step), count) }
+  claim if count <= proved_count { is_bounded_sum(squares + growth, squares_limit, count) }
+  claim if count <= proved_count {
+    is_bounded_sum(
+      cubes + (growth * step * F64(count - 2) - 3.0 * step * squares),
+      cubes_limit,
+      count,
+    )
+  }
+
+  if count == 1 {
+    prove growth == 0.0
+  } else if count <= proved_count {
+    prove gap.abs() <= 5.1 and step.abs() <= 5.2 and growth.abs() <= 4e14
+    gain = growth * step * F64(count - 2) - 3.0 * step * squares
+    prove gain.abs() <= 1e31
+    means_join(center, Wide { head: value }, count - 1, 1)
+    squares_add(squares, 0.0, growth, count - 1, 1)
+    cubes_add(cubes, 0.0, gain, 0.0, count - 1, 1)
+  }
+}
+
+proof fn combine_stays_bounded(a: Summary, b: Summary) {
+  require a.count >= b.count >= 1, a.count <= Int.max_value() - b.count
+
+  spec count = a.count + b.count
+  spec gap = b.center.minus(a.center)
+  spec step = gap / F64(count)
+  spec growth = between_groups(gap * gap, a.count, b.count)
+  spec imbalance = F64(a.count) * b.squares - F64(b.count) * a.squares
+
+  claim if count <= proved_count { is_bounded_mean(a.center.plus(step * F64(b.count)), count) }
+  claim if count <= proved_count {
+    is_bounded_sum(a.squares + b.squares + growth, squares_limit, count)
+  }
+
+  claim if count <= proved_count {
+    is_bounded_sum(
+      a.cubes + b.cubes + growth * step * F64(a.count - b.count) + 3.0 * step * imbalance,
+      cubes_limit,
+      count,
+    )
+  }
+
+  if count <= proved_count {
+    prove gap.abs() <= 5.1 and step.abs() <= 5.2 and growth.abs() <= 4e14
+    prove (3.0 * step * imbalance).abs() <= 1e31
+    prove (growth * step * F64(a.count - b.count)).abs() <= 1e30
+    means_join(a.center, b.center, a.count, b.count)
+    squares_add(a.squares, b.squares, growth, a.count, b.count)
+    cubes_add(
+      a.cubes,
+      b.cubes,
+      growth * step * F64(a.count - b.count),
+      3.0 * step * imbalance,
+      a.count,
+      b.count,
+    )
+  }
+}
+
+// In these three, the first claim has the form that a merge uses, and the second an update.
+proof fn means_join(a: Wide, b: Wide, a_count: Count, b_count: Count) {
+  require a_count >= b_count >= 1, a_count + b_count <= proved_count
+  require is_bounded_mean(a, a_count), is_bounded_mean(b, b_count)
+
+  spec count = a_count + b_count
+
+  claim is_bounded_mean(a.plus(b.minus(a) / F64(count) * F64(b_count)), count)
+  claim if b_count == 1 { is_bounded_mean(a.plus(b.minus(a) / F64(count)), count) }
+}
+
+proof fn squares_add(a: F64, b: F64, gain: F64, a_count: Count, b_count: Count) {
+  require a_count >= 1, b_count >= 1, a_count + b_count <= proved_count, gain.abs() <= 4e14
+  require is_bounded_sum(a, squares_limit, a_count), is_bounded_sum(b, squares_limit, b_count)
+
+  claim is_bounded_sum(a + b + gain, squares_limit, a_count + b_count)
+  claim is_bounded_sum(a + gain, squares_limit, a_count + b_count)
+}
+
+proof fn cubes_add(a: F64, b: F64, gain: F64, more: F64, a_count: Count, b_count: Count) {
+  require a_count >= 1,
+    b_count >= 1,
+    a_count + b_count <= proved_count,
+    gain.abs() <= 1e31,
+    more.abs() <= 1e31
+  require is_bounded_sum(a, cubes_limit, a_count), is_bounded_sum(b, cubes_limit, b_count)
+
+  claim is_bounded_sum(a + b + gain + more, cubes_limit, a_count + b_count)
+  claim is_bounded_sum(a + gain, cubes_limit, a_count + b_count)
+}
+
+// 1.1e28 is more than any bounded sum of squares.
+proof fn scales_back(in_units: F64, unit: F64) {
+  require unit > 0.0
+
+  claim if 0.0 <= in_units <= 1.1e28 and unit <= 1e140 {
+    (in_units * unit).is_finite() and (in_units * unit * unit).is_finite()
+  }
+
+  if 0.0 <= in_units <= 1.1e28 and unit <= 1e140 {
+    product_keeps_order(in_units, 1.1e28, unit)
+    product_keeps_order(unit, 1e140, 1.1e28)
+    product_keeps_order(in_units * unit, 1.1e28 * 1e140, unit)
+    product_keeps_order(unit, 1e140, 1.1e28 * 1e140)
+  }
+}
+
+proof fn product_keeps_order(a: F64, b: F64, factor: F64) {
+  require a <= b, factor > 0.0, factor.is_finite()
+
+  claim a * factor <= b * factor
+}

@@ -78,7 +78,7 @@ As with the two-pass formulas, rounding is relative to the data. A statistic tha
 
 ## What's proved
 - A variance or a standard deviation is never negative, and a mean is between the lowest and highest values.
-- Up to 10^13 measurements, a `Summary` never holds a NaN or an infinity, whether it was added to, merged or read. So it has a mean unless it's empty, and its variance and standard deviation can be `:too_large` only if a value is beyond ±1e140.
+- Up to 10^13 measurements, a summary of either type never holds a NaN or an infinity, whether it was added to, merged or read. So a `Summary` has a mean unless it's empty, and its variance and standard deviation can be `:too_large` only if a value is beyond ±1e140.
 - Merging gives the same summary, bit for bit, in either order, and its count is the sum of the two.
 - Merging with an empty summary changes nothing, on either side.
 - `add` refuses exactly the NaNs and infinities, and whatever would overflow the count. A refused `add` or `merge` changes nothing.

@@ -3,7 +3,10 @@
 import bytes { Bytes }
 import json { Json }
 import ./problems { NoAnswer, Refusal, in_range }
-import ./summary { Count, Form, Summary, between_groups, combine }
+import ./summary {
+  Count, Form, Summary, between_groups, combine, cubes_add, cubes_limit, is_bounded_sum,
+  proved_count, ratio_is_a_fraction, shrinks,
+}
 
 pub type PairSummary {
   pub readonly x: Summary = Summary(),
@@ -14,6 +17,9 @@ pub type PairSummary {
 }
   claim @x.count == @y.count
   claim if @x.count == 0 { identical(@products, 0.0) }
+
+  // The sum is never a NaN or an infinity. The limit on a sum of cubes is loose enough for it too.
+  claim if 1 <= @x.count <= proved_count { is_bounded_sum(@products, cubes_limit, @x.count) }
 
 // Returns the summary of no pairs.
 pub fn PairSummary.new() -> PairSummary { PairSummary {} }
@@ -135,7 +141,9 @@ fn PairSummary.update(edit self, new_x: F64, new_y: F64) {
   x_gap = x.update(new_x)
   y_gap = y.update(new_y)
   growth = between_groups(x_gap * y_gap, @count(), 1)
-  self = PairSummary { x, y, products: @products_in(x.unit(), y.unit()) + growth }
+  products = @products_in(x.unit(), y.unit())
+  proof products_add(products, 0.0, x_gap, y_gap, @count(), 1)
+  self = PairSummary { x, y, products: products + growth }
 }
 
 fn combine_pairs(a: PairSummary, b: PairSummary) -> PairSummary {
@@ -143,16 +151,50 @@ fn combine_pairs(a: PairSummary, b: PairSummary) -> PairSummary {
 
   x = combine(a.x, b.x)
   y = combine(a.y, b.y)
-  x_gap = b.x.center_in(x.unit()).minus(a.x.center_in(x.unit()))
-  y_gap = b.y.center_in(y.unit()).minus(a.y.center_in(y.unit()))
+  x_gap = a.x.gap_to(b.x, x.unit())
+  y_gap = a.y.gap_to(b.y, y.unit())
   growth = between_groups(x_gap * y_gap, a.count(), b.count())
-  products = a.products_in(x.unit(), y.unit()) + b.products_in(x.unit(), y.unit()) + growth
-  PairSummary { x, y, products }
+  a_products = a.products_in(x.unit(), y.unit())
+  b_products = b.products_in(x.unit(), y.unit())
+  prove x.unit().is_finite() and y.unit().is_finite()
+  prove if x.count <= proved_count { x_gap.abs() <= 5.1 and y_gap.abs() <= 5.1 }
+  proof products_add(a_products, b_products, x_gap, y_gap, a.count(), b.count())
+  PairSummary { x, y, products: a_products + b_products + growth }
 }
 
 // Converts the sum of products to units that are at least as large as its own.
 fn PairSummary.products_in(self, x_unit: F64, y_unit: F64) -> F64 {
+  claim if @x.count <= proved_count
+      and x_unit >= @x.unit()
+      and y_unit >= @y.unit()
+      and x_unit.is_finite()
+      and y_unit.is_finite() {
+    result.abs() <= @products.abs()
+  }
+
+  proof ratio_is_a_fraction(@x.unit(), x_unit)
+  proof ratio_is_a_fraction(@y.unit(), y_unit)
+  proof shrinks(@products, @x.unit() / x_unit)
+  proof shrinks(@products * (@x.unit() / x_unit), @y.unit() / y_unit)
   @products * (@x.unit() / x_unit) * (@y.unit() / y_unit)
+}
+
+// Joining two groups keeps the sum of products bounded. In an update, the first may be empty.
+proof fn products_add(a: F64, b: F64, x_gap: F64, y_gap: F64, a_count: Count, b_count: Count) {
+  spec growth = between_groups(x_gap * y_gap, a_count, b_count)
+  spec is_covered = b_count >= 1
+    and a_count + b_count <= proved_count
+    and x_gap.abs() <= 5.1
+    and y_gap.abs() <= 5.1
+    and (if a_count == 0 { a == 0.0 } else { is_bounded_sum(a, cubes_limit, a_count) })
+    and is_bounded_sum(b, cubes_limit, b_count)
+
+  claim if is_covered { is_bounded_sum(a + growth, cubes_limit, a_count + b_count) }
+  claim if is_covered and a_count >= 1 {
+    is_bounded_sum(a + b + growth, cubes_limit, a_count + b_count)
+  }
+
+  if is_covered and a_count >= 1 { cubes_add(a, b, growth, 0.0, a_count, b_count) }
 }
 
 // What a summary of pairs is written as.

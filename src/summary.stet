@@ -195,6 +195,9 @@ internal fn Summary.refusal(self, value: F64) -> Refusal? {
 internal fn Summary.update(edit self, value: F64) -> F64 {
   require @count < Int.max_value(), value.is_finite()
 
+  claim if @count <= proved_count { result.abs() <= 5.1 }
+  claim @unit() >= (old self).unit()
+
   proof limits_grow(@count)
   @count += 1
   if @count == 1 {
@@ -231,6 +234,8 @@ internal fn Summary.order(self) -> (Int, u64, u64, u64, u64, u64, u64) {
 // This is Chan, Golub and LeVeque's pairwise update, with Terriberry's term for the cubes.
 internal fn combine(larger: Summary, smaller: Summary) -> Summary {
   require larger.count >= smaller.count >= 1, larger.count <= Int.max_value() - smaller.count
+
+  claim result.unit() >= larger.unit() and result.unit() >= smaller.unit()
 
   a = larger.widened_for(smaller)
   b = smaller.widened_for(larger)
@@ -307,8 +312,32 @@ fn unit_for(magnitude: F64) -> F64 {
 // Returns the power of two that the unit is.
 internal fn Summary.unit_exponent(self) -> Int { @unit().frexp().1 - 1 }
 
+// Returns how far the other's mean is above this one, in a unit that's at least as large as theirs.
+internal fn Summary.gap_to(self, other: Summary, unit: F64) -> F64 {
+  require @count >= 1, other.count >= 1
+
+  claim if @count + other.count <= proved_count
+      and unit.is_finite()
+      and unit >= @unit()
+      and unit >= other.unit() {
+    result.abs() <= 5.1
+  }
+
+  proof means_are_close(@center_in(unit), other.center_in(unit), @count, other.count)
+  other.center_in(unit).minus(@center_in(unit))
+}
+
 // Returns the mean in a unit that's at least as large as the summary's own.
-internal fn Summary.center_in(self, unit: F64) -> Wide { @center.times(@unit() / unit) }
+fn Summary.center_in(self, unit: F64) -> Wide {
+  claim if unit >= @unit() and unit.is_finite() and 1 <= @count <= proved_count {
+    is_bounded_mean(result, @count)
+  }
+
+  proof ratio_is_a_fraction(@unit(), unit)
+  proof shrinks(@center.head, @unit() / unit)
+  proof shrinks(@center.tail, @unit() / unit)
+  @center.times(@unit() / unit)
+}
 
 // What a summary is written as. It has no defaults, so that other data isn't read as an empty one.
 pub data Written {

@@ -56,17 +56,19 @@ proof fn division_keeps_sizes(value: F64, magnitude: F64, unit: F64) {
   claim (value / unit).abs() <= 2.0
 }
 
-// A change of unit multiplies a sum by the ratio once for each power.
-proof fn shrinks(sum: F64, ratio: F64) {
-  require 0.0 <= ratio <= 1.0
+internal proof fn ratio_is_a_fraction(unit: F64, larger: F64) {
+  claim if 0.0 < unit <= larger and larger.is_finite() { 0.0 <= unit / larger <= 1.0 }
+}
 
-  claim if sum.abs() <= 1e58 {
+// A change of unit multiplies a sum by the ratio once for each power.
+internal proof fn shrinks(sum: F64, ratio: F64) {
+  claim if 0.0 <= ratio <= 1.0 and sum.abs() <= 1e58 {
     (sum * ratio).abs() <= sum.abs()
       and (sum * ratio * ratio).abs() <= sum.abs()
       and (sum * ratio * ratio * ratio).abs() <= sum.abs()
   }
 
-  if sum.abs() <= 1e58 {
+  if 0.0 <= ratio <= 1.0 and sum.abs() <= 1e58 {
     shrinks_once(sum, ratio)
     shrinks_once(sum * ratio, ratio)
     shrinks_once(sum * ratio * ratio, ratio)
@@ -170,6 +172,14 @@ proof fn combine_stays_bounded(a: Summary, b: Summary) {
   }
 }
 
+proof fn means_are_close(a: Wide, b: Wide, a_count: Count, b_count: Count) {
+  claim if a_count + b_count <= proved_count
+      and is_bounded_mean(a, a_count)
+      and is_bounded_mean(b, b_count) {
+    b.minus(a).abs() <= 5.1
+  }
+}
+
 // In these three, the first claim has the form that a merge uses, and the second an update.
 proof fn means_join(a: Wide, b: Wide, a_count: Count, b_count: Count) {
   require a_count >= b_count >= 1, a_count + b_count <= proved_count
@@ -189,7 +199,7 @@ proof fn squares_add(a: F64, b: F64, gain: F64, a_count: Count, b_count: Count) 
   claim is_bounded_sum(a + gain, squares_limit, a_count + b_count)
 }
 
-proof fn cubes_add(a: F64, b: F64, gain: F64, more: F64, a_count: Count, b_count: Count) {
+internal proof fn cubes_add(a: F64, b: F64, gain: F64, more: F64, a_count: Count, b_count: Count) {
   require a_count >= 1,
     b_count >= 1,
     a_count + b_count <= proved_count,

@@ -84,8 +84,10 @@ As with the two-pass formulas, rounding is relative to the data. A statistic tha
 - `add` refuses exactly the NaNs and infinities, and whatever would overflow the count. A refused `add` or `merge` changes nothing.
 - A statistic is `:too_few` exactly when there are fewer measurements than the table says.
 - Given enough measurements, skewness is `:no_spread` exactly when they're all equal, and the line exactly when the x values are. That holds after any mix of adds, batches and merges. A summary that was read is taken at its word on its lowest and highest values.
-- `add` and `merge` never allocate, and the package's own code never panics.
+- `add`, `add_all` and `merge` never allocate, unless a picking function does, and the package's own code never panics.
 - A batch that fails changes nothing. That's proved for records that are Ints, and tested for others.
+
+**Checked by the compiler:** a summary never grows, as neither type can own memory (tests/size.tests).
 
 **Checked on every call:** a statistic is never a NaN or an infinity.
 

@@ -25,7 +25,7 @@ pub fn merge_pairs_both_ways(a: PairSummary, b: PairSummary) -> (PairSummary, Pa
   (a_first, b_first)
 }
 
-// A batch is refused exactly when it has to be, and names its first bad record.
+// A batch is refused exactly when it has to be, names its first bad record, and takes no memory.
 pub fn add_batch(edit summary: Summary, values: [F64]) {
   spec first_bad = values.find_where(value => not value.is_finite())
 
@@ -33,6 +33,8 @@ pub fn add_batch(edit summary: Summary, values: [F64]) {
   claim if old summary.count + values.size <= Int.max_value() and first_bad is some(index) {
     fails :not_finite_at(named) and named == index
   }
+
+  claim never allocates
 
   summary.add_all(values, value => value)
 }
@@ -44,6 +46,8 @@ pub fn add_pair_batch(edit pairs: PairSummary, points: [(F64, F64)]) {
   claim if old pairs.count() + points.size <= Int.max_value() and first_bad is some(index) {
     fails :not_finite_at(named) and named == index
   }
+
+  claim never allocates
 
   pairs.add_all(points, point => point.0, point => point.1)
 }

@@ -1,0 +1,23 @@
+// A summary never grows, in memory or when it's written.
+
+import bytes
+import json
+import runstats { PairSummary }
+import ./checks { merged_pairs, summarize_points }
+import ./streams { Scatter }
+
+// A Plain type owns no memory and points to none, so all of its values are the same size.
+fn has_fixed_size<T: Plain>(_value: T) -> Bool { true }
+
+// These stop compiling if a summary gains a list, a map, a text or a box.
+expect has_fixed_size(PairSummary())
+expect has_fixed_size(PairSummary().x)
+
+test "a written summary is short, however many measurements it stands for" (scatter: Scatter) {
+  var pairs = summarize_points(scatter.points())
+  for _ in 0..57 {
+    expect bytes.encode(pairs.x).size <= 100 and json.encode(pairs.x).size <= 250
+    expect bytes.encode(pairs).size <= 200 and json.encode(pairs).size <= 550
+    pairs = merged_pairs(pairs, pairs)
+  }
+}

@@ -76,6 +76,14 @@ Every finite F64 is accepted. The updates are Welford's and Chan's, with two add
 
 As with the two-pass formulas, rounding is relative to the data. A statistic that's exactly 0, such as the skewness of symmetric values, may come out as 1e-16.
 
+**The error grows with the stream,** as it does in any plain sum. For n measurements, allow 1e-13 + n × 1e-16 of the statistic's natural size, which for a covariance is the product of the two standard deviations. It's usually far less. The worst streams that we found alternate between two values, so that their roundings don't cancel:
+
+| Pairs, added one at a time | 10^6 | 10^7 | 10^8 | 10^9 |
+|-|-|-|-|-|
+| Worst error seen | 2e-14 | 2e-12 | 9e-10 | 3e-8 |
+
+To keep more digits, summarize a long stream in parts and merge them. In parts of 10,000, the same billion pairs were off by at most 2e-12. The last two columns and that figure come from running test/error_growth.stet by hand.
+
 ## What's proved
 - A variance or a standard deviation is never negative, and a mean is between the lowest and highest values.
 - Up to 10^13 measurements, a summary of either type never holds a NaN or an infinity, whether it was added to, merged or read. So a `Summary` has a mean unless it's empty, and its variance and standard deviation can be `:too_large` only if a value is beyond ±1e140.
@@ -92,7 +100,7 @@ As with the two-pass formulas, rounding is relative to the data. A statistic tha
 **Checked on every call:** a statistic is never a NaN or an infinity.
 
 **Only tested:**
-- The statistics match the two-pass formulas, before and after merges, and are `:too_large` only when they overflow. The tests work those out in exact arithmetic, on streams that are huge, tiny, closely spaced or led by an outlier. They allow an error of 1e-13 of the statistic's natural size, which for a covariance is the product of the two standard deviations. A script holds ten million pairs to the same tolerance.
+- The statistics match the two-pass formulas, before and after merges, and are `:too_large` only when they overflow. The tests work those out in exact arithmetic, on streams that are huge, tiny, closely spaced or led by an outlier. They allow an error of 1e-13, on up to 2,000 measurements. One script holds ten million evenly spaced pairs to that too, and another holds ten million alternating pairs to the growing limit under Accuracy.
 - A summary reads back exactly from JSON and bytes, and impossible ones are refused.
 
 Constant time isn't proved, but `add` and `merge` have no loops.

@@ -60,6 +60,21 @@ test "a count that would overflow is refused, and changes nothing" {
   expect summary == fullest(3.0)
 }
 
+// The proof that there's always an answer stops at 10^13 measurements, and this goes far past it.
+test "a stream that's repeated a vast number of times keeps its statistics" {
+  once = summarize([2.0, 4.0, 4.0, 4.0, 5.0, 5.0, 7.0, 9.0])
+  var many = copy once
+  for _ in 0..each(30, 45, 59) { many = merged(many, many) }
+  many.merge(once)
+
+  n = F64(many.count)
+  expect many.mean() == 5.0
+  expect many.variance(:population).is_near(4.0, 1e-14)
+  expect many.variance(:sample).is_near(4.0 + 4.0 / n, 1e-14)
+  expect many.skewness(:population).is_near(0.65625, 1e-14)
+  expect many.skewness(:sample).is_near(0.65625 * (1.0 + 1.5 / n), 1e-14)
+}
+
 test "one measurement still counts beside 2^62 others" {
   var many = summarize([F64.max_value()])
   for _ in 0..62 { many = merged(many, many) }

@@ -43,6 +43,11 @@ test "a slope can be too large while its intercept isn't" {
   expect pairs.intercept().is_near(0.0, 5e299 * F64.epsilon())
 }
 
+test "a slope can fit in an F64 when y's size over x's doesn't" {
+  points = zip([0.0, 1e-20], [1e300, each(1e300, 1e300 + 1e286)])
+  check_pairs(summarize_points(points), points)
+}
+
 test "a huge x and a tiny y have an ordinary covariance" {
   pairs = summarize_points(zip([-1.5e308, 1.5e308], [1e-308, -1e-308]))
   expect pairs.covariance(:sample).is_near(-3.0, 1e-14)

@@ -335,7 +335,6 @@ fn Summary.center_in(self, unit: F64) -> Wide {
 
   proof ratio_is_a_fraction(@unit(), unit)
   proof shrinks(@center.head, @unit() / unit)
-  proof shrinks(@center.tail, @unit() / unit)
   @center.times(@unit() / unit)
 }
 

@@ -19,7 +19,6 @@ proof fn fits_unit(lowest: F64, highest: F64, value: F64) {
   claim (value / unit_for(magnitude)).abs() <= 2.0
 
   magnitude_fits_unit(magnitude)
-  division_keeps_sizes(value, magnitude, unit_for(magnitude))
 }
 
 proof fn magnitude_fits_unit(magnitude: F64) {
@@ -28,8 +27,6 @@ proof fn magnitude_fits_unit(magnitude: F64) {
   claim magnitude / unit_for(magnitude) <= 2.0
 
   exponent = Int((magnitude.bits() & 0x7ff0_0000_0000_0000) >> 52)
-  prove 0 <= exponent < 2047
-  prove magnitude <= largest_with(exponent)
   prove identical(unit_for(magnitude), unit_for(largest_with(exponent)))
   largest_fits_unit(exponent)
   division_keeps_order(magnitude, largest_with(exponent), unit_for(magnitude))
@@ -50,12 +47,6 @@ proof fn division_keeps_order(a: F64, b: F64, unit: F64) {
   claim a / unit <= b / unit
 }
 
-proof fn division_keeps_sizes(value: F64, magnitude: F64, unit: F64) {
-  require value.abs() <= magnitude, unit > 0.0, unit.is_finite(), magnitude / unit <= 2.0
-
-  claim (value / unit).abs() <= 2.0
-}
-
 internal proof fn ratio_is_a_fraction(unit: F64, larger: F64) {
   claim if 0.0 < unit <= larger and larger.is_finite() { 0.0 <= unit / larger <= 1.0 }
 }
@@ -68,11 +59,7 @@ internal proof fn shrinks(sum: F64, ratio: F64) {
       and (sum * ratio * ratio * ratio).abs() <= sum.abs()
   }
 
-  if 0.0 <= ratio <= 1.0 and sum.abs() <= 1e58 {
-    shrinks_once(sum, ratio)
-    shrinks_once(sum * ratio, ratio)
-    shrinks_once(sum * ratio * ratio, ratio)
-  }
+  if 0.0 <= ratio <= 1.0 and sum.abs() <= 1e58 { shrinks_once(sum, ratio) }
 }
 
 proof fn shrinks_once(sum: F64, ratio: F64) {
@@ -220,7 +207,6 @@ proof fn scales_back(in_units: F64, unit: F64) {
   }
 
   if 0.0 <= in_units <= 1.1e28 and unit <= 1e140 {
-    product_keeps_order(in_units, 1.1e28, unit)
     product_keeps_order(unit, 1e140, 1.1e28)
     product_keeps_order(in_units * unit, 1.1e28 * 1e140, unit)
     product_keeps_order(unit, 1e140, 1.1e28 * 1e140)

@@ -93,6 +93,7 @@ pub proof fn ends_stand_for_values(part: Summary, values: [F64], whole: Summary,
   require part.count == values.size, part.spans(values)
 
   claim whole.spans(part.ends() + others) == whole.spans(values + others)
+  claim whole.spans(others + part.ends()) == whole.spans(others + values)
 }
 
 // Each shop summarizes its own batch, and the summaries are merged.

@@ -43,6 +43,7 @@ pub fn PairSummary.add(edit self, x: F64, y: F64) fails Refusal {
   claim if fails :too_many { old @x.count == Int.max_value() }
   claim if succeeds { @x.count == old @x.count + 1 } else { identical(self, old self) }
   claim if succeeds { @x.spans((old @x).ends() + [x]) }
+  claim if succeeds { @y.spans((old @y).ends() + [y]) }
   claim never allocates
 
   if @x.refusal(x) is some(reason) { fail reason }
@@ -61,18 +62,53 @@ pub fn PairSummary.add_all<T: Any, E>(
   claim if succeeds { @x.count == old @x.count + records.size } else { identical(self, old self) }
   claim if succeeds {
     @x.spans((old @x).ends() + records.map(record => pick_x(record)))
+      and @y.spans((old @y).ends() + records.map(record => pick_y(record)))
   }
 
   var draft = self
   for index, record in records {
+    invariant draft.x.count == @x.count + index
     invariant draft.x.spans(@x.ends() + records[..index].map(seen => pick_x(seen)))
+    invariant draft.y.spans(@y.ends() + records[..index].map(seen => pick_y(seen)))
 
     x = pick_x(record)
     y = pick_y(record)
+    spec before = draft
     draft.add(x, y) catch reason { fail reason.at(index) }
+
+    // These keep the prover from looking inside `add`, which makes its search much longer.
+    proof spans_one_more(
+      before.x,
+      draft.x,
+      @x.ends(),
+      records[..index].map(seen => pick_x(seen)),
+      x,
+    )
+    proof spans_one_more(
+      before.y,
+      draft.y,
+      @y.ends(),
+      records[..index].map(seen => pick_y(seen)),
+      y,
+    )
+    prove identical(
+      records[..index + 1].map(seen => pick_x(seen)),
+      records[..index].map(seen => pick_x(seen)) + [x],
+    )
+    prove identical(
+      records[..index + 1].map(seen => pick_y(seen)),
+      records[..index].map(seen => pick_y(seen)) + [y],
+    )
   }
 
   self = draft
+}
+
+proof fn spans_one_more(before: Summary, after: Summary, ends: [F64], values: [F64], value: F64) {
+  require before.spans(ends + values), after.spans(before.ends() + [value])
+  require (before.count == 0) == ((ends + values).size == 0)
+
+  claim after.spans(ends + (values + [value]))
 }
 
 // Takes in all that another summary stands for, in constant time.
@@ -81,6 +117,7 @@ pub fn PairSummary.merge(edit self, other: PairSummary) fails Refusal {
   claim if fails { fails :too_many }
   claim if succeeds { @x.count == old @x.count + other.x.count } else { identical(self, old self) }
   claim if succeeds { @x.spans((old @x).ends() + other.x.ends()) }
+  claim if succeeds { @y.spans((old @y).ends() + other.y.ends()) }
   claim if other.x.count == 0 { identical(self, old self) }
   claim if old @x.count == 0 { identical(self, other) }
   claim never allocates

@@ -62,7 +62,7 @@ Both types can be written as JSON or bytes. A written summary has its count, n, 
 
 | Statistic | What's read | How far that is past the possible |
 |-|-|-|
-| Correlation | Up to 1 + 1e-13 + n × 1e-15 in size, and never over 1.25 | Only as far as rounding can take a long stream: about 1e-6 for a billion pairs |
+| Correlation | Up to 1 + 1e-13 + n × 1e-15 in size, and never over 1.25 | By that allowance for rounding, which is about 1e-6 for a billion pairs |
 | Mean | Anywhere in the range | A real one is at least 1/n of the range from each end |
 | Population variance | From range² / 4n to range² / 2 | Half the least possible, and twice the most |
 | Third moment, which gives the skewness | Up to 2 × range × variance in size | At least twice the most. Two values may have a skewness, which real ones don't |
@@ -85,22 +85,26 @@ As with the two-pass formulas, rounding is relative to the data. A statistic tha
 To keep more digits, summarize a long stream in parts and merge them. In parts of 10,000, the same billion pairs were off by at most 2e-12. The last two columns and that figure come from running test/error_growth.stet by hand.
 
 ## What's proved
-- A variance or a standard deviation is never negative, and a mean is between the lowest and highest values.
-- Up to 10^13 measurements, a summary of either type never holds a NaN or an infinity, whether it was added to, merged or read. So a `Summary` has a mean unless it's empty, and its variance and standard deviation can be `:too_large` only if a value is beyond ±1e140.
+- A variance or a standard deviation is never negative.
+- Up to 10^13 measurements, a summary never holds a NaN or an infinity, whether it was added to, merged or read. So it has a mean unless it's empty, and a variance or a standard deviation can be `:too_large` only if a value is beyond ±1e140.
+- A mean is between the lowest and highest values, as it's clamped to them.
 - Merging gives the same summary, bit for bit, in either order, and its count is the sum of the two.
 - Merging with an empty summary changes nothing, on either side.
-- `add` refuses exactly the NaNs and infinities, and whatever would overflow the count. A refused `add` or `merge` changes nothing.
+- `add`, `add_all` and `merge` refuse exactly the NaNs and infinities, and whatever would overflow the count, and a refusal changes nothing. `add` and `merge` give the right reason, and a batch that has room names its first bad record.
 - A statistic is `:too_few` exactly when there are fewer measurements than the table says.
-- Given enough measurements, skewness is `:no_spread` exactly when they're all equal, and the line exactly when the x values are. That holds after any mix of adds, batches and merges. A summary that was read is taken at its word on its lowest and highest values.
-- `add`, `add_all` and `merge` never allocate, unless a picking function does, and the package's own code never panics.
-- A batch that fails changes nothing. That's proved for records that are Ints, and tested for others.
+- Given enough measurements, skewness is `:no_spread` exactly when they're all equal, and the line exactly when the x values are. That holds after any mix of adds, batches and merges, though a summary that was read is taken at its word on its lowest and highest values. No other statistic is ever `:no_spread`.
+- `add`, `add_all` and `merge` never allocate, and the package's own code never panics.
+
+Batches are proved for records that are F64s or pairs of them, with picking functions that just return those. Other records, and picking functions that fail, are tested.
 
 **Checked by the compiler:** a summary never grows, as neither type can own memory (tests/size.tests).
 
 **Checked on every call:** a statistic is never a NaN or an infinity.
 
 **Only tested:**
-- The statistics match the two-pass formulas, before and after merges, and are `:too_large` only when they overflow. The tests work those out in exact arithmetic, on streams that are huge, tiny, closely spaced or led by an outlier. They allow an error of 1e-13, on up to 2,000 measurements. One script holds ten million evenly spaced pairs to that too, and another holds ten million alternating pairs to the growing limit under Accuracy.
-- A summary reads back exactly from JSON and bytes, and impossible ones are refused.
+- The statistics match the two-pass formulas, before and after merges. The tests work those out in exact arithmetic, on streams that are huge, tiny, closely spaced or led by an outlier. They allow an error of 1e-13, on up to 2,000 measurements. One script holds ten million evenly spaced pairs to that too, and another holds ten million alternating pairs to the growing limit under Accuracy.
+- A statistic is `:too_large` only when it overflows. Nothing about that is proved for skewness, covariance or the line, or past 10^13 measurements.
+- A summary reads back exactly from JSON and bytes, and one that's outside the limits for reading is refused. The tests try each limit, and every change to one byte of a sample.
+- A written `Summary` is at most 100 bytes, or 250 as JSON, and a `PairSummary` at most 200, or 550.
 
 Constant time isn't proved, but `add` and `merge` have no loops.

@@ -51,4 +51,8 @@ test "either of a pair's picking functions may fail in its own way" {
     row => row.1 else fail Missing {},
   ) fails NotANumber {}
   expect pairs == PairSummary()
+
+  unfinished: List<(F64, F64?)> = [(1.0, 2.0), (3.0, none)]
+  expect pairs.add_all(unfinished, row => row.0, row => row.1 else fail Missing {}) fails Missing {}
+  expect pairs == PairSummary()
 }

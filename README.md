@@ -74,7 +74,7 @@ A summary that's within every limit is read, even if it was made up, or damaged,
 ## Accuracy
 Every finite F64 is accepted. The updates are Welford's and Chan's, with two additions. The running mean keeps twice an F64's digits, so 1e15 + 4, 7, 13 and 16 have a sample variance of exactly 30. And the sums are scaled by a power of two, so values near 1e300 or 1e-300 still have an accurate standard deviation and skewness.
 
-As with the two-pass formulas, rounding is relative to the data. A statistic that's exactly 0, such as the skewness of symmetric values, may come out as 1e-16.
+As with the two-pass formulas, rounding is relative to the data. A statistic that's exactly 0, such as the skewness of symmetric values, may come out as 1e-16. If the rounding itself doesn't fit in an F64, the statistic may be `:too_large`, whatever its exact value. That can happen to the covariance of unrelated x and y values near 1e200.
 
 **The error grows with the stream,** as it does in any plain sum. For n measurements, allow 1e-13 + n × 1e-16 of the statistic's natural size, which for a covariance is the product of the two standard deviations. It's usually far less. The worst streams that we found alternate between two values, so that their roundings don't cancel:
 
@@ -103,7 +103,7 @@ Batches are proved for records that are F64s or pairs of them, with picking func
 
 **Only tested:**
 - The statistics match the two-pass formulas, before and after merges. The tests work those out in exact arithmetic, on streams that are huge, tiny, closely spaced or led by an outlier. They allow an error of 1e-13, on up to 2,000 measurements. One script holds ten million evenly spaced pairs to that too, and another holds ten million alternating pairs to the growing limit under Accuracy.
-- A statistic is `:too_large` only when it overflows. Nothing about that is proved for skewness, covariance or the line, or past 10^13 measurements.
+- A statistic is `:too_large` when it overflows, and only then, give or take that error. Nothing about that is proved for skewness, covariance or the line, or past 10^13 measurements.
 - A summary reads back exactly from JSON and bytes, and one that's outside the limits for reading is refused. The tests try each limit, and every change to one byte of a sample.
 - A written `Summary` is at most 100 bytes, or 250 as JSON, and a `PairSummary` at most 200, or 550.
 

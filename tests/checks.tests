@@ -4,8 +4,9 @@ import runstats { Form, NoAnswer, PairSummary, Summary }
 import ./streams { Point }
 import ./textbook { Column }
 
-// The error that's allowed, as a share of the statistic's natural size.
-const tolerance = 1e-13
+// The error that's allowed is one part in 10^13 of the statistic's natural size.
+const parts = 10_000_000_000_000
+const tolerance = 1.0 / F64(parts)
 
 pub fn summarize(values: [F64]) -> Summary {
   var summary = Summary()
@@ -35,7 +36,8 @@ pub fn check_summary(summary: Summary, values: [F64]) {
   if values.is_empty() {
     expect summary.mean() fails :too_few
   } else {
-    check_close(() => summary.mean(), column.mean(), column.standard_deviation(:population))
+    error = tolerance * column.standard_deviation(:population)
+    check_close(() => summary.mean(), column.mean(), error)
     expect values.any(value => value <= summary.mean())
     expect values.any(value => value >= summary.mean())
   }
@@ -54,9 +56,9 @@ fn check_spread(summary: Summary, column: Column, form: Form) {
   }
 
   variance = column.variance(form)
-  check_close(() => summary.variance(form), variance, saturated(variance))
+  check_close(() => summary.variance(form), variance, tolerance * saturated(variance))
   deviation = column.standard_deviation(form)
-  check_close(() => summary.standard_deviation(form), deviation, saturated(deviation))
+  check_close(() => summary.standard_deviation(form), deviation, tolerance * saturated(deviation))
 }
 
 fn check_skewness(summary: Summary, column: Column, form: Form) {
@@ -66,7 +68,7 @@ fn check_skewness(summary: Summary, column: Column, form: Form) {
     expect summary.skewness(form) fails :no_spread
   } else {
     skewness = column.skewness(form)
-    check_close(() => summary.skewness(form), skewness, 1.0 + skewness.abs())
+    check_close(() => summary.skewness(form), skewness, tolerance * (1.0 + skewness.abs()))
   }
 }
 
@@ -87,8 +89,8 @@ fn check_covariance(pairs: PairSummary, x: Column, y: Column, form: Form) {
   if pairs.count() < (if form == :sample { 2 } else { 1 }) {
     expect pairs.covariance(form) fails :too_few
   } else {
-    bound = textbook.covariance_bound(x, y, form)
-    check_close(() => pairs.covariance(form), textbook.covariance(x, y, form), bound)
+    error = textbook.covariance_bound(x, y, form, parts)
+    check_close(() => pairs.covariance(form), textbook.covariance(x, y, form), error)
   }
 }
 
@@ -100,17 +102,19 @@ fn check_line(pairs: PairSummary, x: Column, y: Column) {
     expect pairs.slope() fails :no_spread
     expect pairs.intercept() fails :no_spread
   } else {
-    check_close(() => pairs.slope(), textbook.slope(x, y), textbook.slope_bound(x, y))
-    size = y.mean().abs() + y.standard_deviation(:population) + textbook.climb_bound(x, y)
-    check_close(() => pairs.intercept(), textbook.intercept(x, y), size)
+    check_close(() => pairs.slope(), textbook.slope(x, y), textbook.slope_bound(x, y, parts))
+    error = tolerance * y.mean().abs()
+      + tolerance * y.standard_deviation(:population)
+      + textbook.climb_bound(x, y, parts)
+    check_close(() => pairs.intercept(), textbook.intercept(x, y), error)
   }
 }
 
-// Allows an error in proportion to `size`, and one more in the answer's last place. Only an answer
-// that is that close to overflowing may be reported as too large.
-fn check_close(statistic: fn() -> F64 fails NoAnswer, exact: F64, size: F64) {
+// Allows `error`, and one more in the answer's last place. Only an answer that is that close to
+// overflowing may be reported as too large.
+fn check_close(statistic: fn() -> F64 fails NoAnswer, exact: F64, error: F64) {
   expected = saturated(exact)
-  allowed = tolerance * size + max(expected.abs() * F64.epsilon(), 5e-324)
+  allowed = error + max(expected.abs() * F64.epsilon(), 5e-324)
   actual = statistic() catch reason {
     expect reason == :too_large
     expect expected.abs() >= F64.max_value() - allowed

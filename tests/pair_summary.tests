@@ -1,4 +1,4 @@
-import runstats { PairSummary }
+import runstats { Form, PairSummary }
 import ./checks { check_pairs, merged_pairs, summarize_points }
 import ./streams { Point, Scatter, Shape, stream, zip }
 
@@ -41,6 +41,15 @@ test "a slope can be too large while its intercept isn't" {
 
   // The intercept is a difference of two numbers near 5e299, so it's 0 only up to their rounding.
   expect pairs.intercept().is_near(0.0, 5e299 * F64.epsilon())
+}
+
+test "a covariance or an intercept that overflows is too large" {
+  huge = summarize_points(zip([-1e200, 1e200], [-1e200, 1e200]))
+  expect huge.covariance(each(Form.all)) fails :too_large
+
+  steep = summarize_points(zip([1e10, 1e10 + 1.0], [0.0, 1e300]))
+  expect steep.slope() == 1e300
+  expect steep.intercept() fails :too_large
 }
 
 test "a slope can fit in an F64 when y's size over x's doesn't" {

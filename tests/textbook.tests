@@ -41,17 +41,18 @@ pub fn covariance(x: Column, y: Column, form: Form) -> F64 {
   quotient(product_sum(x, y), x.denominator().pow(2).mul_int(x.divisor(form)))
 }
 
-// The product of the two standard deviations, which no covariance exceeds.
-pub fn covariance_bound(x: Column, y: Column, form: Form) -> F64 {
+// The product of the two standard deviations, which no covariance exceeds. Each bound is divided
+// into `parts` before it's rounded, since a part may fit in an F64 when the whole doesn't.
+pub fn covariance_bound(x: Column, y: Column, form: Form, parts: Int) -> F64 {
   bound = root(x.power_sum(2).mul(y.power_sum(2)), 1)
-  quotient(bound, x.denominator().pow(2).mul_int(x.divisor(form)))
+  quotient(bound, x.denominator().pow(2).mul_int(x.divisor(form)).mul_int(parts))
 }
 
 pub fn slope(x: Column, y: Column) -> F64 { quotient(product_sum(x, y), x.power_sum(2)) }
 
 // The ratio of the two standard deviations, which no slope exceeds.
-pub fn slope_bound(x: Column, y: Column) -> F64 {
-  quotient(root(y.power_sum(2), 1), root(x.power_sum(2), 1))
+pub fn slope_bound(x: Column, y: Column, parts: Int) -> F64 {
+  quotient(root(y.power_sum(2), 1), root(x.power_sum(2), 1).mul_int(parts))
 }
 
 // This is mean(y) - slope * mean(x), over a common denominator.
@@ -61,8 +62,9 @@ pub fn intercept(x: Column, y: Column) -> F64 {
 }
 
 // How far the steepest possible line climbs between x = 0 and the mean of x.
-pub fn climb_bound(x: Column, y: Column) -> F64 {
-  quotient(root(y.power_sum(2), 1).mul(x.total.abs()), root(x.power_sum(2), 1).mul(x.denominator()))
+pub fn climb_bound(x: Column, y: Column, parts: Int) -> F64 {
+  top = root(y.power_sum(2), 1).mul(x.total.abs())
+  quotient(top, root(x.power_sum(2), 1).mul(x.denominator()).mul_int(parts))
 }
 
 fn product_sum(x: Column, y: Column) -> Integer {

@@ -36,8 +36,7 @@ pub fn check_summary(summary: Summary, values: [F64]) {
   if values.is_empty() {
     expect summary.mean() fails :too_few
   } else {
-    error = tolerance * column.standard_deviation(:population)
-    check_close(() => summary.mean(), column.mean(), error)
+    check_mean(summary, column)
     expect values.any(value => value <= summary.mean())
     expect values.any(value => value >= summary.mean())
   }
@@ -46,6 +45,11 @@ pub fn check_summary(summary: Summary, values: [F64]) {
     check_spread(summary, column, form)
     check_skewness(summary, column, form)
   }
+}
+
+fn check_mean(summary: Summary, column: Column) {
+  error = tolerance * column.standard_deviation(:population)
+  check_close(() => summary.mean(), column.mean(), error)
 }
 
 fn check_spread(summary: Summary, column: Column, form: Form) {
@@ -107,6 +111,31 @@ fn check_line(pairs: PairSummary, x: Column, y: Column) {
       + tolerance * y.standard_deviation(:population)
       + textbook.climb_bound(x, y, parts)
     check_close(() => pairs.intercept(), textbook.intercept(x, y), error)
+  }
+}
+
+// Checks a stream in which each point came a given number of times.
+pub fn check_long_pairs(pairs: PairSummary, points: [Point], times: [Int]) {
+  x = Column.repeating(points.map(point => point.x), times)
+  y = Column.repeating(points.map(point => point.y), times)
+  expect pairs.count() == times.sum()
+  check_long_summary(pairs.x, x)
+  check_long_summary(pairs.y, y)
+  for form in Form.all { check_covariance(pairs, x, y, form) }
+  check_line(pairs, x, y)
+}
+
+fn check_long_summary(summary: Summary, column: Column) {
+  check_mean(summary, column)
+  for form in Form.all {
+    check_spread(summary, column, form)
+    if column.is_constant() {
+      expect summary.skewness(form) fails :no_spread
+    } else {
+      // Here the cubes that cancel can be far larger than the skewness that's left.
+      error = tolerance * column.skewness_bound()
+      check_close(() => summary.skewness(form), column.skewness(form), error)
+    }
   }
 }
 

@@ -1,6 +1,8 @@
 // In a long stream, each measurement adds very little to a sum, and what's rounded off can add up.
 
 import runstats { PairSummary, Summary }
+import ./checks { check_long_pairs, summarize_points }
+import ./streams { Point, Shape, stream, zip }
 
 test "two opposite glitches in a steady stream leave it with no skew" {
   var summary = Summary()
@@ -26,4 +28,32 @@ test "small pairs still count after large ones" {
   expect pairs.slope().is_near(products / squares, 1e-14)
   expect (pairs.x.variance(:population) * 2002.0).is_near(squares, 1e-14)
   expect (pairs.covariance(:population) * 2002.0).is_near(products, 1e-14)
+}
+
+const rounds = 20_000
+
+// A few pairs that come round again and again, so that their roundings don't cancel. They're
+// smaller, by some powers of two, than the two pairs before them and the one after.
+data Cycle { x: Shape, y: Shape, seeds: (u64, u64), length: CycleLength, halvings: Halvings }
+
+type CycleLength = Int where 1 <= it <= 3
+type Halvings = Int where 0 <= it <= 40
+
+test "a long stream is as accurate as a short one, whether it's added or merged" (
+  cycle: Cycle,
+  is_merged: Bool,
+) {
+  size = 3 + cycle.length
+  drawn = zip(stream(cycle.x, size, cycle.seeds.0), stream(cycle.y, size, cycle.seeds.1))
+  scale = 1.0.ldexp(-cycle.halvings)
+  repeated = drawn[3..].map(point => Point { x: point.x * scale, y: point.y * scale })
+
+  var pairs = summarize_points(drawn[..2])
+  one_round = summarize_points(repeated)
+  for _ in 0..rounds {
+    if is_merged { pairs.merge(one_round) } else { pairs.add_all(repeated, p => p.x, p => p.y) }
+  }
+
+  pairs.add(drawn[2].x, drawn[2].y)
+  check_long_pairs(pairs, drawn[..3] + repeated, [1, 1, 1] + List.filled(cycle.length, rounds))
 }

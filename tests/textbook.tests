@@ -7,13 +7,17 @@ import runstats { Form }
 const fraction_bits = 1200
 
 // Each deviation from the mean is multiplied by the count, which keeps it whole.
-pub type Column { count: Int, total: Integer, deviations: List<Integer> }
+pub type Column { count: Int, total: Integer, deviations: List<Integer>, times: List<Int> }
 
-pub fn Column.new(values: [F64]) -> Column {
+pub fn Column.new(values: [F64]) -> Column { Column.repeating(values, List.filled(values.size, 1)) }
+
+// Stands for a stream in which each value comes a given number of times.
+pub fn Column.repeating(values: [F64], times: [Int]) -> Column {
+  count = times.sum()
   wholes = values.map(to_whole)
-  total = add_up(wholes)
-  deviations = wholes.map(whole => whole.mul_int(values.size).sub(total))
-  Column { count: values.size, total, deviations }
+  total = add_up(wholes, times)
+  deviations = wholes.map(whole => whole.mul_int(count).sub(total))
+  Column { count, total, deviations, times }
 }
 
 pub fn Column.mean(self) -> F64 { quotient(@total, @denominator()) }
@@ -33,6 +37,12 @@ pub fn Column.skewness(self, form: Form) -> F64 {
   plain = F64(cubes.sign()) * square.sqrt()
   if form == :population { return plain }
   plain * F64(@count * (@count - 1)).sqrt() / F64(@count - 2)
+}
+
+// The skewness that there would be if no cubes canceled.
+pub fn Column.skewness_bound(self) -> F64 {
+  cubes = add_up(@deviations.map(d => d.abs().pow(3)), @times)
+  quotient(cubes.pow(2).mul_int(@count), @power_sum(2).pow(3)).sqrt()
 }
 
 pub fn Column.is_constant(self) -> Bool { @deviations.all(d => d.is_zero()) }
@@ -68,14 +78,16 @@ pub fn climb_bound(x: Column, y: Column, parts: Int) -> F64 {
 }
 
 fn product_sum(x: Column, y: Column) -> Integer {
-  add_up(List.filled_by(x.count, i => x.deviations[i].mul(y.deviations[i])))
+  add_up(List.filled_by(x.times.size, i => x.deviations[i].mul(y.deviations[i])), x.times)
 }
 
 fn Column.divisor(self, form: Form) -> Int {
   if form == :sample { @count - 1 } else { @count }
 }
 
-fn Column.power_sum(self, power: Size) -> Integer { add_up(@deviations.map(d => d.pow(power))) }
+fn Column.power_sum(self, power: Size) -> Integer {
+  add_up(@deviations.map(d => d.pow(power)), @times)
+}
 
 fn Column.denominator(self) -> Integer { Integer.from_int(@count).shl(fraction_bits) }
 
@@ -85,9 +97,9 @@ fn to_whole(value: F64) -> Integer {
   digits.shl(Size(exponent - 53 + fraction_bits))
 }
 
-fn add_up(terms: [Integer]) -> Integer {
+fn add_up(terms: [Integer], times: [Int]) -> Integer {
   var total = Integer.from_int(0)
-  for term in terms { total = total.add(term) }
+  for i, term in terms { total = total.add(term.mul_int(times[i])) }
   total
 }
 

@@ -71,18 +71,14 @@ There's no such room if the values are all equal: the mean must be that value, a
 
 A summary that's within every limit is read, even if it was made up, or damaged, or no stream has that exact mix of statistics. There's no checksum or signature, so get summaries by a route that you trust.
 
+The extra digits of the sums are in `tails` and `products_tail`. A summary from an earlier version has none, and is read as it was. An earlier version skips them in JSON, but refuses bytes that have them, so upgrade the readers of bytes before the writers.
+
 ## Accuracy
-Every finite F64 is accepted. The updates are Welford's and Chan's, with two additions. The running mean keeps twice an F64's digits, so 1e15 + 4, 7, 13 and 16 have a sample variance of exactly 30. And the sums are scaled by a power of two, so values near 1e300 or 1e-300 still have an accurate standard deviation and skewness.
+Every finite F64 is accepted. The updates are Welford's and Chan's, with two additions. The running mean and sums keep twice an F64's digits, so 1e15 + 4, 7, 13 and 16 have a sample variance of exactly 30, and a small measurement still counts after a billion others. And the sums are scaled by a power of two, so values near 1e300 or 1e-300 still have an accurate standard deviation and skewness.
 
 As with the two-pass formulas, rounding is relative to the data. A statistic that's exactly 0, such as the skewness of symmetric values, may come out as 1e-16. If the rounding itself doesn't fit in an F64, the statistic may be `:too_large`, whatever its exact value. That can happen to the covariance of unrelated x and y values near 1e200.
 
-**The error grows with the stream,** as it does in any plain sum. For n measurements, allow 1e-13 + n × 1e-16 of the statistic's natural size, which for a covariance is the product of the two standard deviations. It's usually far less. The worst streams that we found alternate between two values, so that their roundings don't cancel:
-
-| Pairs, added one at a time | 10^6 | 10^7 | 10^8 | 10^9 |
-|-|-|-|-|-|
-| Worst error seen | 2e-14 | 2e-12 | 9e-10 | 3e-8 |
-
-To keep more digits, summarize a long stream in parts and merge them. In parts of 10,000, the same billion pairs were off by at most 2e-12. The last two columns and that figure come from running test/error_growth.stet by hand.
+The error doesn't grow with the stream. Allow 1e-13 of the statistic's natural size, which is what the statistic would be if nothing in it canceled. For a covariance that's the product of the two standard deviations, and for a skewness it's the mean of |deviation|³ over the standard deviation cubed.
 
 ## What's proved
 - A variance or a standard deviation is never negative.
@@ -102,9 +98,9 @@ Batches are proved for records that are F64s or pairs of them, with picking func
 **Checked on every call:** a statistic is never a NaN or an infinity.
 
 **Only tested:**
-- The statistics match the two-pass formulas, before and after merges. The tests work those out in exact arithmetic, on streams that are huge, tiny, closely spaced or led by an outlier. They allow an error of 1e-13, on up to 2,000 measurements. One script holds ten million evenly spaced pairs to that too, and another holds ten million alternating pairs to the growing limit under Accuracy.
+- The statistics match the two-pass formulas, before and after merges. The tests work those out in exact arithmetic, on streams that are huge, tiny, closely spaced or led by an outlier. They allow an error of 1e-13, on up to 2,000 varied measurements, or 60,000 that repeat. Two scripts hold ten million evenly spaced or alternating pairs to that too. Run by hand on a billion pairs, test/error_growth.stet found at most 3e-16.
 - A statistic is `:too_large` when it overflows, and only then, give or take that error. Nothing about that is proved for skewness, covariance or the line, or past 10^13 measurements.
 - A summary reads back exactly from JSON and bytes, and one that's outside the limits for reading is refused. The tests try each limit, and every change to one byte of a sample.
-- A written `Summary` is at most 100 bytes, or 250 as JSON, and a `PairSummary` at most 200, or 550.
+- A written `Summary` is at most 110 bytes, or 300 as JSON, and a `PairSummary` at most 250, or 700.
 
 Constant time isn't proved, but `add` and `merge` have no loops.

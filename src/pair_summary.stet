@@ -5,18 +5,19 @@ import json { Json }
 import ./problems { NoAnswer, Refusal, in_range }
 import ./summary {
   Count, Form, Summary, between_groups, combine, cubes_add, cubes_limit, is_bounded_sum,
-  proved_count, ratio_is_a_fraction, shrinks,
+  is_no_larger, proved_count, ratio_is_a_fraction, shrinks,
 }
+import ./wide { Wide }
 
 pub type PairSummary {
   pub readonly x: Summary = Summary(),
   pub readonly y: Summary = Summary(),
 
   // The sum of the products of the deviations, in x's unit times y's.
-  products: F64 = 0.0,
+  products: Wide = Wide {},
 }
   claim @x.count == @y.count
-  claim if @x.count == 0 { identical(@products, 0.0) }
+  claim if @x.count == 0 { identical(@products, Wide {}) }
 
   // The sum is never a NaN or an infinity. The limit on a sum of cubes is loose enough for it too.
   claim if 1 <= @x.count <= proved_count { is_bounded_sum(@products, cubes_limit, @x.count) }
@@ -146,7 +147,8 @@ pub fn PairSummary.covariance(self, form: Form) -> F64 fails NoAnswer {
   claim if succeeds { result.is_finite() }
 
   // The units are applied in one step, since either alone may take the answer out of range.
-  in_range((@products / form.divisor(@count())).ldexp(@x.unit_exponent() + @y.unit_exponent()))
+  in_units = @products.head / form.divisor(@count())
+  in_range(in_units.ldexp(@x.unit_exponent() + @y.unit_exponent()))
 }
 
 // The slope of the least-squares line, y = slope * x + intercept. It needs two different x values.
@@ -170,7 +172,7 @@ pub fn PairSummary.intercept(self) -> F64 fails NoAnswer {
 fn PairSummary.slope_in_units(self) -> F64 fails NoAnswer {
   if @count() < 2 { fail :too_few }
   if not @x.has_spread() { fail :no_spread }
-  @products / @x.squares
+  @products.head / @x.squares.head
 }
 
 fn PairSummary.update(edit self, new_x: F64, new_y: F64) {
@@ -181,8 +183,8 @@ fn PairSummary.update(edit self, new_x: F64, new_y: F64) {
   y_gap = y.update(new_y)
   growth = between_groups(x_gap * y_gap, @count(), 1)
   products = @products_in(x.unit(), y.unit())
-  proof products_add(products, 0.0, x_gap, y_gap, @count(), 1)
-  self = PairSummary { x, y, products: products + growth }
+  proof products_add(products, Wide {}, x_gap, y_gap, @count(), 1)
+  self = PairSummary { x, y, products: products.plus(growth) }
 }
 
 fn combine_pairs(a: PairSummary, b: PairSummary) -> PairSummary {
@@ -198,65 +200,72 @@ fn combine_pairs(a: PairSummary, b: PairSummary) -> PairSummary {
   prove x.unit().is_finite() and y.unit().is_finite()
   prove if x.count <= proved_count { x_gap.abs() <= 5.1 and y_gap.abs() <= 5.1 }
   proof products_add(a_products, b_products, x_gap, y_gap, a.count(), b.count())
-  PairSummary { x, y, products: a_products + b_products + growth }
+  PairSummary { x, y, products: a_products.plus(b_products.head + growth) }
 }
 
 // Converts the sum of products to units that are at least as large as its own.
-fn PairSummary.products_in(self, x_unit: F64, y_unit: F64) -> F64 {
+fn PairSummary.products_in(self, x_unit: F64, y_unit: F64) -> Wide {
   claim if @x.count <= proved_count
       and x_unit >= @x.unit()
       and y_unit >= @y.unit()
       and x_unit.is_finite()
       and y_unit.is_finite() {
-    result.abs() <= @products.abs()
+    is_no_larger(result, @products)
   }
 
   proof ratio_is_a_fraction(@x.unit(), x_unit)
   proof ratio_is_a_fraction(@y.unit(), y_unit)
   proof shrinks(@products, @x.unit() / x_unit)
-  proof shrinks(@products * (@x.unit() / x_unit), @y.unit() / y_unit)
-  @products * (@x.unit() / x_unit) * (@y.unit() / y_unit)
+  proof shrinks(@products.times(@x.unit() / x_unit), @y.unit() / y_unit)
+  @products.times(@x.unit() / x_unit).times(@y.unit() / y_unit)
 }
 
 // Joining two groups keeps the sum of products bounded. In an update, the first may be empty.
-proof fn products_add(a: F64, b: F64, x_gap: F64, y_gap: F64, a_count: Count, b_count: Count) {
+proof fn products_add(a: Wide, b: Wide, x_gap: F64, y_gap: F64, a_count: Count, b_count: Count) {
   spec growth = between_groups(x_gap * y_gap, a_count, b_count)
   spec is_covered = b_count >= 1
     and a_count + b_count <= proved_count
     and x_gap.abs() <= 5.1
     and y_gap.abs() <= 5.1
-    and (if a_count == 0 { a == 0.0 } else { is_bounded_sum(a, cubes_limit, a_count) })
+    and (if a_count == 0 { a == Wide {} } else { is_bounded_sum(a, cubes_limit, a_count) })
     and is_bounded_sum(b, cubes_limit, b_count)
 
-  claim if is_covered { is_bounded_sum(a + growth, cubes_limit, a_count + b_count) }
-  claim if is_covered and a_count >= 1 {
-    is_bounded_sum(a + b + growth, cubes_limit, a_count + b_count)
+  claim if is_covered {
+    is_bounded_sum(a.plus(growth), cubes_limit, a_count + b_count)
   }
 
-  if is_covered and a_count >= 1 { cubes_add(a, b, growth, 0.0, a_count, b_count) }
+  claim if is_covered and a_count >= 1 {
+    is_bounded_sum(a.plus(b.head + growth), cubes_limit, a_count + b_count)
+  }
+
+  if is_covered and a_count >= 1 { cubes_add(a, b, growth, a_count, b_count) }
 }
 
-// What a summary of pairs is written as.
-pub data WrittenPairs { x: Summary, y: Summary, products: F64 }
+// What a summary of pairs is written as. Older ones have no tail.
+pub data WrittenPairs { x: Summary, y: Summary, products: F64, products_tail: F64 = 0.0 }
 
 pub PairSummary is Json, Bytes
 
 pub PairSummary is StandIn {
-  fn stand_in(self) -> WrittenPairs { WrittenPairs { x: @x, y: @y, products: @products } }
+  fn stand_in(self) -> WrittenPairs {
+    WrittenPairs { x: @x, y: @y, products: @products.head, products_tail: @products.tail }
+  }
 
   rejection = "must be a summary that some pairs could have"
 
   fn from_stand_in(take written: WrittenPairs) -> PairSummary? {
-    WrittenPairs { x, y, products } = written
+    WrittenPairs { x, y, products, products_tail } = written
 
     // This is the Cauchy-Schwarz inequality, which says that a correlation is between -1 and 1.
-    limit = (x.squares * y.squares).sqrt() * (1.0 + rounding_allowance(x.count))
-    is_plausible = x.count == y.count and products.abs() <= limit
+    limit = (x.squares.head * y.squares.head).sqrt() * (1.0 + rounding_allowance(x.count))
+    is_plausible =
+      x.count == y.count and products.abs() <= limit and products + products_tail == products
     if not is_plausible { return none }
-    if x.count == 0 { PairSummary() } else { PairSummary { x, y, products } }
+    if x.count == 0 { return PairSummary() }
+    PairSummary { x, y, products: Wide { head: products, tail: products_tail } }
   }
 }
 
-// Returns how far past 1 a correlation may be. Each pair can add its own rounding, so a fixed
-// allowance would refuse the summary of a long stream.
+// Returns how far past 1 a correlation may be. In older summaries, which have no tails, each pair
+// could add its own rounding, so a fixed allowance would refuse that of a long stream.
 fn rounding_allowance(count: Count) -> F64 { min(1e-13 + F64(count) * 1e-15, 0.25) }

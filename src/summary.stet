@@ -37,12 +37,12 @@ pub type Summary {
   highest: F64 = 0.0,
 
   // The rest are in the summary's unit.
-  internal readonly center: Wide = Wide {},  // The mean.
-  internal readonly squares: F64 = 0.0,      // The sum of the squared deviations from it.
-  cubes: F64 = 0.0,                          // The sum of the cubed ones.
+  internal readonly center: Wide = Wide {},   // The mean.
+  internal readonly squares: Wide = Wide {},  // The sum of the squared deviations from it.
+  cubes: Wide = Wide {},                      // The sum of the cubed ones.
 }
   claim if @count == 0 { identical(self, Summary {}) }
-  claim not (@squares < 0.0)
+  claim not (@squares.head < 0.0)
   claim @lowest.is_finite() and @highest.is_finite() and @lowest <= @highest
 
   // No sum is a NaN or an infinity. The limits are loose, but each step can be proved to keep them.
@@ -143,7 +143,7 @@ pub fn Summary.variance(self, form: Form) -> F64 fails NoAnswer {
   claim if succeeds { result >= 0.0 and result.is_finite() }
 
   // The unit is applied twice, since its square may be out of range when the answer isn't.
-  in_units = @squares / form.divisor(@count)
+  in_units = @squares.head / form.divisor(@count)
   proof scales_back(in_units, @unit())
   in_range(in_units * @unit() * @unit())
 }
@@ -158,7 +158,7 @@ pub fn Summary.standard_deviation(self, form: Form) -> F64 fails NoAnswer {
 
   claim if succeeds { result >= 0.0 and result.is_finite() }
 
-  in_units = (@squares / form.divisor(@count)).sqrt()
+  in_units = (@squares.head / form.divisor(@count)).sqrt()
   proof scales_back(in_units, @unit())
   in_range(in_units * @unit())
 }
@@ -174,7 +174,7 @@ pub fn Summary.skewness(self, form: Form) -> F64 fails NoAnswer {
   if not @has_spread() { fail :no_spread }
 
   n = F64(@count)
-  skewness = @cubes / @squares * (n / @squares).sqrt()
+  skewness = @cubes.head / @squares.head * (n / @squares.head).sqrt()
   in_range(match form {
     :population => skewness
     :sample => skewness * (n * (n - 1.0)).sqrt() / (n - 2.0)
@@ -211,27 +211,20 @@ internal fn Summary.update(edit self, value: F64) -> F64 {
   step = gap / F64(@count)
   growth = between_groups(gap * gap, @count - 1, 1)
   proof update_stays_bounded(@center, @squares, @cubes, @count, value / @unit())
-  @cubes += growth * step * F64(@count - 2) - 3.0 * step * @squares
-  @squares += growth
+  @cubes = @cubes.plus(growth * step * F64(@count - 2) - 3.0 * step * @squares.head)
+  @squares = @squares.grown_by(growth)
   @center = @center.plus(step)
   gap
 }
 
 // A merge starts from the summary with more measurements, whose mean has less far to move. The
 // other fields break a tie, so that it rounds the same way whichever is merged into the other.
-internal fn Summary.order(self) -> (Int, u64, u64, u64, u64, u64, u64) {
-  (
-    @count,
-    @lowest.bits(),
-    @highest.bits(),
-    @center.head.bits(),
-    @center.tail.bits(),
-    @squares.bits(),
-    @cubes.bits(),
-  )
+internal fn Summary.order(self) -> (Int, u64, u64, (u64, u64), (u64, u64), (u64, u64)) {
+  (@count, @lowest.bits(), @highest.bits(), @center.bits(), @squares.bits(), @cubes.bits())
 }
 
-// This is Chan, Golub and LeVeque's pairwise update, with Terriberry's term for the cubes.
+// This is Chan, Golub and LeVeque's pairwise update, with Terriberry's term for the cubes. The
+// smaller summary's sums lose their tails, but that's only once each time that its count doubles.
 internal fn combine(larger: Summary, smaller: Summary) -> Summary {
   require larger.count >= smaller.count >= 1, larger.count <= Int.max_value() - smaller.count
 
@@ -243,14 +236,15 @@ internal fn combine(larger: Summary, smaller: Summary) -> Summary {
   gap = b.center.minus(a.center)
   step = gap / F64(count)
   growth = between_groups(gap * gap, a.count, b.count)
-  imbalance = F64(a.count) * b.squares - F64(b.count) * a.squares
+  imbalance = F64(a.count) * b.squares.head - F64(b.count) * a.squares.head
+  cubes_growth = growth * step * F64(a.count - b.count) + 3.0 * step * imbalance
   proof combine_stays_bounded(a, b)
   Summary {
     ..a,
     count,
     center: a.center.plus(step * F64(b.count)),
-    squares: a.squares + b.squares + growth,
-    cubes: a.cubes + b.cubes + growth * step * F64(a.count - b.count) + 3.0 * step * imbalance,
+    squares: a.squares.grown_by(b.squares.head + growth),
+    cubes: a.cubes.plus(b.cubes.head + cubes_growth),
   }
 }
 
@@ -279,10 +273,9 @@ fn Summary.widen(edit self, lowest: F64, highest: F64) {
   require @count > 0, lowest.is_finite(), highest.is_finite()
 
   claim if @count <= proved_count {
-    @center.head.abs() <= (old @center).head.abs()
-      and @center.tail.abs() <= (old @center).tail.abs()
-      and @squares.abs() <= (old @squares).abs()
-      and @cubes.abs() <= (old @cubes).abs()
+    is_no_larger(@center, old @center)
+      and is_no_larger(@squares, old @squares)
+      and is_no_larger(@cubes, old @cubes)
   }
 
   if @lowest <= lowest and highest <= @highest { return }
@@ -293,13 +286,12 @@ fn Summary.widen(edit self, lowest: F64, highest: F64) {
   ratio = old_unit / @unit()
   prove old_unit <= @unit()
   prove 0.0 <= ratio <= 1.0
-  proof shrinks(@center.head, ratio)
-  proof shrinks(@center.tail, ratio)
+  proof shrinks(@center, ratio)
   proof shrinks(@squares, ratio)
   proof shrinks(@cubes, ratio)
   @center = @center.times(ratio)
-  @squares = @squares * ratio * ratio
-  @cubes = @cubes * ratio * ratio * ratio
+  @squares = @squares.times(ratio).times(ratio)
+  @cubes = @cubes.times(ratio).times(ratio).times(ratio)
 }
 
 internal fn Summary.unit(self) -> F64 { unit_for(max(@lowest.abs(), @highest.abs())) }
@@ -334,11 +326,12 @@ fn Summary.center_in(self, unit: F64) -> Wide {
   }
 
   proof ratio_is_a_fraction(@unit(), unit)
-  proof shrinks(@center.head, @unit() / unit)
+  proof shrinks(@center, @unit() / unit)
   @center.times(@unit() / unit)
 }
 
-// What a summary is written as. It has no defaults, so that other data isn't read as an empty one.
+// What a summary is written as. Only the tails, which older summaries lack, may be left out, so
+// that other data isn't read as an empty one.
 pub data Written {
   count: Count,
   lowest: F64,
@@ -346,6 +339,7 @@ pub data Written {
   center: (F64, F64),
   squares: F64,
   cubes: F64,
+  tails: (F64, F64) = (0.0, 0.0),  // Those of the squares and the cubes.
 }
 
 pub Summary is Json, Bytes
@@ -357,15 +351,16 @@ pub Summary is StandIn {
       lowest: @lowest,
       highest: @highest,
       center: (@center.head, @center.tail),
-      squares: @squares,
-      cubes: @cubes,
+      squares: @squares.head,
+      cubes: @cubes.head,
+      tails: (@squares.tail, @cubes.tail),
     }
   }
 
   rejection = "must be a summary that some measurements could have"
 
   fn from_stand_in(take written: Written) -> Summary? {
-    Written { count, lowest, highest, center, squares, cubes } = written
+    Written { count, lowest, highest, center, squares, cubes, tails } = written
     if not (lowest.is_finite() and highest.is_finite() and lowest <= highest and squares >= 0.0) {
       return none
     }
@@ -380,8 +375,8 @@ pub Summary is StandIn {
       lowest,
       highest,
       center: Wide { head: center.0, tail: center.1 },
-      squares,
-      cubes,
+      squares: Wide { head: squares, tail: tails.0 },
+      cubes: Wide { head: cubes, tail: tails.1 },
     }
   }
 }
@@ -397,6 +392,7 @@ fn Written.is_plausible(self) -> Bool {
   low = @lowest / unit
   high = @highest / unit
   (head, tail) = @center
+  if not (@squares + @tails.0 == @squares and @cubes + @tails.1 == @cubes) { return false }
   if @lowest == @highest {
     return head == low and tail == 0.0 and @squares == 0.0 and @cubes == 0.0
   }
@@ -432,6 +428,10 @@ internal const squares_limit = 1e15
 internal const cubes_limit = 1e32
 
 // Taking off a half leaves room for what a sum gains when two groups are joined.
-internal spec fn is_bounded_sum(sum: F64, limit: F64, count: Count) -> Bool {
-  sum.abs() <= limit * (F64(count) - 0.5)
+internal spec fn is_bounded_sum(sum: Wide, limit: F64, count: Count) -> Bool {
+  sum.head.abs() <= limit * (F64(count) - 0.5) and sum.tail.abs() <= limit * 0.02
+}
+
+internal spec fn is_no_larger(a: Wide, b: Wide) -> Bool {
+  a.head.abs() <= b.head.abs() and a.tail.abs() <= b.tail.abs()
 }

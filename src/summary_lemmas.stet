@@ -52,14 +52,19 @@ internal proof fn ratio_is_a_fraction(unit: F64, larger: F64) {
 }
 
 // A change of unit multiplies a sum by the ratio once for each power.
-internal proof fn shrinks(sum: F64, ratio: F64) {
-  claim if 0.0 <= ratio <= 1.0 and sum.abs() <= 1e58 {
-    (sum * ratio).abs() <= sum.abs()
-      and (sum * ratio * ratio).abs() <= sum.abs()
-      and (sum * ratio * ratio * ratio).abs() <= sum.abs()
+internal proof fn shrinks(sum: Wide, ratio: F64) {
+  spec is_covered = 0.0 <= ratio <= 1.0 and sum.head.abs() <= 1e58 and sum.tail.abs() <= 1e58
+
+  claim if is_covered {
+    is_no_larger(sum.times(ratio), sum)
+      and is_no_larger(sum.times(ratio).times(ratio), sum)
+      and is_no_larger(sum.times(ratio).times(ratio).times(ratio), sum)
   }
 
-  if 0.0 <= ratio <= 1.0 and sum.abs() <= 1e58 { shrinks_once(sum, ratio) }
+  if is_covered {
+    shrinks_once(sum.head, ratio)
+    shrinks_once(sum.tail, ratio)
+  }
 }
 
 proof fn shrinks_once(sum: F64, ratio: F64) {
@@ -84,9 +89,12 @@ proof fn limits_grow(count: Count) {
 
 // This and the next lemma repeat the formulas of `update` and `combine`, and have to follow them.
 // Here the count already includes the new value.
-proof fn update_stays_bounded(center: Wide, squares: F64, cubes: F64, count: Count, value: F64) {
+proof fn update_stays_bounded(center: Wide, squares: Wide, cubes: Wide, count: Count, value: F64) {
   require count >= 1, value.abs() <= 2.0
-  require if count == 1 { center == Wide {} and squares == 0.0 and cubes == 0.0 }
+  require if count == 1 {
+    center == Wide {} and squares == Wide {} and cubes == Wide {}
+  }
+
   require if 2 <= count <= proved_count {
     is_bounded_mean(center, count - 1)
       and is_bounded_sum(squares, squares_limit, count - 1)
@@ -96,27 +104,24 @@ proof fn update_stays_bounded(center: Wide, squares: F64, cubes: F64, count: Cou
   spec gap = Wide { head: value }.minus(center)
   spec step = gap / F64(count)
   spec growth = between_groups(gap * gap, count - 1, 1)
+  spec cubes_growth = growth * step * F64(count - 2) - 3.0 * step * squares.head
 
   claim if count <= proved_count { gap.abs() <= 5.1 }
   claim if count <= proved_count { is_bounded_mean(center.plus(step), count) }
-  claim if count <= proved_count { is_bounded_sum(squares + growth, squares_limit, count) }
   claim if count <= proved_count {
-    is_bounded_sum(
-      cubes + (growth * step * F64(count - 2) - 3.0 * step * squares),
-      cubes_limit,
-      count,
-    )
+    is_bounded_sum(squares.grown_by(growth), squares_limit, count)
   }
+
+  claim if count <= proved_count { is_bounded_sum(cubes.plus(cubes_growth), cubes_limit, count) }
 
   if count == 1 {
     prove growth == 0.0
   } else if count <= proved_count {
     prove gap.abs() <= 5.1 and step.abs() <= 5.2 and growth.abs() <= 4e14
-    gain = growth * step * F64(count - 2) - 3.0 * step * squares
-    prove gain.abs() <= 1e31
+    prove cubes_growth.abs() <= 1e31
     means_join(center, Wide { head: value }, count - 1, 1)
-    squares_add(squares, 0.0, growth, count - 1, 1)
-    cubes_add(cubes, 0.0, gain, 0.0, count - 1, 1)
+    squares_add(squares, Wide {}, growth, count - 1, 1)
+    cubes_add(cubes, Wide {}, cubes_growth, count - 1, 1)
   }
 }
 
@@ -127,19 +132,16 @@ proof fn combine_stays_bounded(a: Summary, b: Summary) {
   spec gap = b.center.minus(a.center)
   spec step = gap / F64(count)
   spec growth = between_groups(gap * gap, a.count, b.count)
-  spec imbalance = F64(a.count) * b.squares - F64(b.count) * a.squares
+  spec imbalance = F64(a.count) * b.squares.head - F64(b.count) * a.squares.head
+  spec cubes_growth = growth * step * F64(a.count - b.count) + 3.0 * step * imbalance
 
   claim if count <= proved_count { is_bounded_mean(a.center.plus(step * F64(b.count)), count) }
   claim if count <= proved_count {
-    is_bounded_sum(a.squares + b.squares + growth, squares_limit, count)
+    is_bounded_sum(a.squares.grown_by(b.squares.head + growth), squares_limit, count)
   }
 
   claim if count <= proved_count {
-    is_bounded_sum(
-      a.cubes + b.cubes + growth * step * F64(a.count - b.count) + 3.0 * step * imbalance,
-      cubes_limit,
-      count,
-    )
+    is_bounded_sum(a.cubes.plus(b.cubes.head + cubes_growth), cubes_limit, count)
   }
 
   if count <= proved_count {
@@ -148,14 +150,7 @@ proof fn combine_stays_bounded(a: Summary, b: Summary) {
     prove (growth * step * F64(a.count - b.count)).abs() <= 1e30
     means_join(a.center, b.center, a.count, b.count)
     squares_add(a.squares, b.squares, growth, a.count, b.count)
-    cubes_add(
-      a.cubes,
-      b.cubes,
-      growth * step * F64(a.count - b.count),
-      3.0 * step * imbalance,
-      a.count,
-      b.count,
-    )
+    cubes_add(a.cubes, b.cubes, cubes_growth, a.count, b.count)
   }
 }
 
@@ -178,24 +173,21 @@ proof fn means_join(a: Wide, b: Wide, a_count: Count, b_count: Count) {
   claim if b_count == 1 { is_bounded_mean(a.plus(b.minus(a) / F64(count)), count) }
 }
 
-proof fn squares_add(a: F64, b: F64, gain: F64, a_count: Count, b_count: Count) {
-  require a_count >= 1, b_count >= 1, a_count + b_count <= proved_count, gain.abs() <= 4e14
+proof fn squares_add(a: Wide, b: Wide, gain: F64, a_count: Count, b_count: Count) {
+  require a_count >= 1, b_count >= 1, a_count + b_count <= proved_count
+  require b.head >= 0.0, 0.0 <= gain <= 4e14
   require is_bounded_sum(a, squares_limit, a_count), is_bounded_sum(b, squares_limit, b_count)
 
-  claim is_bounded_sum(a + b + gain, squares_limit, a_count + b_count)
-  claim is_bounded_sum(a + gain, squares_limit, a_count + b_count)
+  claim is_bounded_sum(a.grown_by(b.head + gain), squares_limit, a_count + b_count)
+  claim is_bounded_sum(a.grown_by(gain), squares_limit, a_count + b_count)
 }
 
-internal proof fn cubes_add(a: F64, b: F64, gain: F64, more: F64, a_count: Count, b_count: Count) {
-  require a_count >= 1,
-    b_count >= 1,
-    a_count + b_count <= proved_count,
-    gain.abs() <= 1e31,
-    more.abs() <= 1e31
+internal proof fn cubes_add(a: Wide, b: Wide, gain: F64, a_count: Count, b_count: Count) {
+  require a_count >= 1, b_count >= 1, a_count + b_count <= proved_count, gain.abs() <= 2e31
   require is_bounded_sum(a, cubes_limit, a_count), is_bounded_sum(b, cubes_limit, b_count)
 
-  claim is_bounded_sum(a + b + gain + more, cubes_limit, a_count + b_count)
-  claim is_bounded_sum(a + gain, cubes_limit, a_count + b_count)
+  claim is_bounded_sum(a.plus(b.head + gain), cubes_limit, a_count + b_count)
+  claim is_bounded_sum(a.plus(gain), cubes_limit, a_count + b_count)
 }
 
 // 1.1e28 is more than any bounded sum of squares.

@@ -1,7 +1,8 @@
-// A number with about twice the digits of an F64, for a running mean.
+// A number with about twice the digits of an F64, for a running mean or sum.
 //
 // Near 1e15, an F64 moves in steps of 0.125. A mean that was kept in one would ignore smaller
-// corrections, and each deviation from it would be off by as much.
+// corrections, and each deviation from it would be off by as much. A sum would lose a little of
+// each term, and in a long stream that adds up.
 
 // The number is head + tail, and head is the nearest F64 to it.
 pub data Wide { head: F64 = 0.0, tail: F64 = 0.0 }
@@ -14,8 +15,17 @@ pub fn Wide.plus(self, step: F64) -> Wide {
   Wide { head, tail: (@head - (head - added)) + (rest - added) }
 }
 
+// Adds a term that isn't negative, and so never lowers the head.
+pub fn Wide.grown_by(self, term: F64) -> Wide {
+  claim not (result.head < @head)
+
+  if @tail + term < 0.0 { Wide { head: @head, tail: @tail + term } } else { @plus(term) }
+}
+
 // The heads go first, since they subtract exactly when the two numbers are close.
 pub fn Wide.minus(self, other: Wide) -> F64 { (@head - other.head) + (@tail - other.tail) }
 
 // The factor should be a power of two, so that nothing is rounded.
 pub fn Wide.times(self, factor: F64) -> Wide { Wide { head: @head * factor, tail: @tail * factor } }
+
+pub fn Wide.bits(self) -> (u64, u64) { (@head.bits(), @tail.bits()) }

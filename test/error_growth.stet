@@ -1,5 +1,5 @@
 // Runs streams that alternate between two pairs. Each update then adds almost the same amount to a
-// sum, and rounds the same way, so the error grows much faster than it does on varied data.
+// sum, and rounds the same way, so in a plain sum the error would grow with the stream.
 
 import json
 import runstats { PairSummary }
@@ -7,7 +7,7 @@ import runstats { PairSummary }
 const shard_length = 10_000
 
 // This is the limit that README.md gives.
-fn tolerance(count: Int) -> F64 { 1e-13 + F64(count) * 1e-16 }
+const tolerance = 1e-13
 
 // Returns the worst relative error, given that half the pairs are (0, 0) and half are (x, y).
 fn worst_error(pairs: PairSummary, x: F64, y: F64) -> F64 {
@@ -27,10 +27,10 @@ fn worst_error(pairs: PairSummary, x: F64, y: F64) -> F64 {
   worst
 }
 
-fn check(name: Str, pairs: PairSummary, x: F64, y: F64, allowed: F64) {
+fn check(name: Str, pairs: PairSummary, x: F64, y: F64) {
   error = worst_error(pairs, x, y)
   Console.print("{pairs.count()} pairs up to {x}, {name}: a relative error of {error}")
-  if not (error <= allowed) { panic("the error should be at most {allowed}") }
+  if not (error <= tolerance) { panic("the error should be at most {tolerance}") }
 
   // The correlation is exactly 1, so this needs the allowance that reading makes for rounding.
   if json.try_decode<PairSummary>(json.encode(pairs)) != pairs { panic("it should read back") }
@@ -44,13 +44,12 @@ fn run(x: F64, y: F64, length: Int) {
     shard.add(new_x, new_y)
     if shard.count() == shard_length { merged.merge(replace(edit shard, PairSummary())) }
     if whole.count() == next_check {
-      check("one at a time", whole, x, y, tolerance(whole.count()))
+      check("one at a time", whole, x, y)
       next_check *= 10
     }
   }
 
-  // A measurement is only rounded by the updates in its own shard, and by the merges after it.
-  check("merged from shards", merged, x, y, tolerance(shard_length + length / shard_length))
+  check("merged from shards", merged, x, y)
 }
 
 // The length can be given as an argument. A billion takes some minutes.

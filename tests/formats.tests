@@ -1,14 +1,29 @@
 import bytes
+import codec
 import json
 import runstats { PairSummary, Summary }
 import ./checks { merged_pairs, summarize, summarize_points }
 import ./streams { Scatter, Shape, stream, zip }
 
-// Summaries outlive the programs that wrote them, so this has to stay readable.
+// Summaries outlive the programs that wrote them, so these have to stay readable.
 const one_and_three = `{"count":2,"lowest":1,"highest":3,"center":[1,0],"squares":0.5,"cubes":0}`
+const with_tails = one_and_three.replace("}", `,"tails":[0,0]}`)
 
-expect json.encode(summarize([1.0, 3.0])) == one_and_three
+expect json.encode(summarize([1.0, 3.0])) == with_tails
 expect json.decode<Summary>(one_and_three).variance(:sample) == 2.0
+
+test "pairs that were written with no tails are read" {
+  pairs = summarize_points(zip([1.0, 3.0], [6.0, 2.0]))
+  y = `{"count":2,"lowest":2,"highest":6,"center":[1,0],"squares":0.5,"cubes":0}`
+  expect json.decode<PairSummary>(`{"x":` + one_and_three + `,"y":` + y + `,"products":-0.5}`)
+    == pairs
+
+  hex = "8333a78badf8b2e2000000000000e0bf86f1060b23252c0841a68545e4e2000000000000e03fe2000000"
+    + "000000f03fe2000000000000000062e2000000000000f03fe20000000000000000e20000000000000840"
+    + "0286f1060b23252c0841a68545e4e2000000000000e03fe20000000000000040e2000000000000000062"
+    + "e2000000000000f03fe20000000000000000e2000000000000184002"
+  expect bytes.try_decode<PairSummary>(codec.from_hex(hex) else panic("it's hex")) == pairs
+}
 
 fn check_reads_back(pairs: PairSummary) {
   expect json.decode<PairSummary>(json.encode(pairs)) == pairs

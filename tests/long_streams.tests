@@ -1,5 +1,6 @@
 // In a long stream, each measurement adds very little to a sum, and what's rounded off can add up.
 
+import json
 import runstats { PairSummary, Summary }
 import ./checks { check_long_pairs, summarize_points }
 import ./streams { Point, Shape, stream, zip }
@@ -56,4 +57,5 @@ test "a long stream is as accurate as a short one, whether it's added or merged"
 
   pairs.add(drawn[2].x, drawn[2].y)
   check_long_pairs(pairs, drawn[..3] + repeated, [1, 1, 1] + List.filled(cycle.length, rounds))
+  expect json.decode<PairSummary>(json.encode(pairs)) == pairs
 }

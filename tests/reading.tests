@@ -14,9 +14,10 @@ data Fields is Json, Bytes {
   center: (F64, F64),
   squares: F64,
   cubes: F64,
+  tails: (F64, F64) = (0.0, 0.0),
 }
 
-data PairFields is Json, Bytes { x: Fields, y: Fields, products: F64 }
+data PairFields is Json, Bytes { x: Fields, y: Fields, products: F64, products_tail: F64 = 0.0 }
 
 fn fields_of(summary: Summary) -> Fields { json.decode<Fields>(json.encode(summary)) }
 
@@ -73,6 +74,14 @@ test "the sums are read up to the limits that README.md gives, and no further" {
   expect not is_read(Fields { ..four, cubes: sign * next_up(2.0 * four.squares) })
 }
 
+test "a sum's tail is read only if it's too small to change the sum" {
+  // Each sum is 1, and half of its last digit is 1.1e-16.
+  four = Fields { ..fields_of(summarize([0.0, 0.0, 1.0, 1.0])), cubes: 1.0 }
+  (tail, is_small) = each((1e-16, true), (1.2e-16, false), (-1.0, false))
+  expect is_read(Fields { ..four, tails: each((tail, 0.0), (0.0, tail)) }) == is_small
+  expect are_read(PairFields { x: four, y: four, products: 1.0, products_tail: tail }) == is_small
+}
+
 test "equal values must have that value as their mean, and no spread or skew" {
   equal = fields_of(summarize(List.filled(each(1, 2, 5), 1.5)))
   expect is_read(equal)
@@ -89,7 +98,7 @@ test "equal values must have that value as their mean, and no spread or skew" {
   )
 }
 
-// Returns the fields with each of their six floats replaced in turn.
+// Returns the fields with each of their eight floats replaced in turn.
 fn with_one_replaced(fields: Fields, value: F64) -> List<Fields> {
   [
     Fields { ..fields, lowest: value },
@@ -98,6 +107,8 @@ fn with_one_replaced(fields: Fields, value: F64) -> List<Fields> {
     Fields { ..fields, center: (fields.center.0, value) },
     Fields { ..fields, squares: value },
     Fields { ..fields, cubes: value },
+    Fields { ..fields, tails: (value, fields.tails.1) },
+    Fields { ..fields, tails: (fields.tails.0, value) },
   ]
 }
 
@@ -108,6 +119,7 @@ test "a NaN or an infinity is refused in every field" {
   expect is_read(fields)
   for forged in with_one_replaced(fields, bad) { expect not is_read(forged) }
   expect not are_read(PairFields { x: fields, y: fields, products: bad })
+  expect not are_read(PairFields { x: fields, y: fields, products: 0.0, products_tail: bad })
 }
 
 test "an empty summary must hold nothing" {

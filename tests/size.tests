@@ -16,8 +16,8 @@ expect has_fixed_size(PairSummary().x)
 test "a written summary is short, however many measurements it stands for" (scatter: Scatter) {
   var pairs = summarize_points(scatter.points())
   for _ in 0..57 {
-    expect bytes.encode(pairs.x).size <= 100 and json.encode(pairs.x).size <= 250
-    expect bytes.encode(pairs).size <= 200 and json.encode(pairs).size <= 550
+    expect bytes.encode(pairs.x).size <= 110 and json.encode(pairs.x).size <= 300
+    expect bytes.encode(pairs).size <= 250 and json.encode(pairs).size <= 700
     pairs = merged_pairs(pairs, pairs)
   }
 }

@@ -69,7 +69,7 @@ Both types can be written as JSON or bytes. A written summary has its count, n, 
 
 There's no such room if the values are all equal: the mean must be that value, and the variance, third moment and covariance must be 0. An empty summary must be all zeros.
 
-A summary that's within every limit is read, even if it was made up, or damaged, or no stream has that exact mix of statistics. There's no checksum or signature, so get summaries by a route that you trust.
+A summary that's within every limit is read, even if it was made up, or damaged, or no stream has that exact mix of statistics. There's no checksum or signature, so get summaries by a route that you trust. If an impossible one is added to or merged, the result can be outside the limits, and is then refused when it's read back.
 
 The extra digits of the sums are in `tails` and `products_tail`. A summary from an earlier version has none, and is read as it was. An earlier version skips them in JSON, but refuses bytes that have them, so upgrade the readers of bytes before the writers.
 
@@ -100,7 +100,7 @@ Batches are proved for records that are F64s or pairs of them, with picking func
 **Only tested:**
 - The statistics match the two-pass formulas, before and after merges. The tests work those out in exact arithmetic, on streams that are huge, tiny, closely spaced or led by an outlier. They allow an error of 1e-13, on up to 2,000 varied measurements, or 60,000 that repeat. Two scripts hold ten million evenly spaced or alternating pairs to that too. Run by hand on a billion pairs, test/error_growth.stet found at most 3e-16.
 - A statistic is `:too_large` when it overflows, and only then, give or take that error. Nothing about that is proved for skewness, covariance or the line, or past 10^13 measurements.
-- A summary reads back exactly from JSON and bytes, and one that's outside the limits for reading is refused. The tests try each limit, and every change to one byte of a sample.
+- A summary of real measurements reads back exactly from JSON and bytes, and one that's outside the limits for reading is refused. The tests try each limit, and every change to one byte of a sample.
 - A written `Summary` is at most 110 bytes, or 300 as JSON, and a `PairSummary` at most 250, or 700.
 
 Constant time isn't proved, but `add` and `merge` have no loops.

@@ -68,10 +68,8 @@ pub fn PairSummary.add_all<T: Any, E>(
 
   var draft = self
   for index, record in records {
-    invariant draft.x.count == @x.count + index
+    // The prover can do without these, but they say what the lemmas below keep true.
     invariant draft.x.spans(@x.ends() + records[..index].map(seen => pick_x(seen)))
-
-    // The prover can do without this, but it says that y is treated as x is.
     invariant draft.y.spans(@y.ends() + records[..index].map(seen => pick_y(seen)))
 
     x = pick_x(record)

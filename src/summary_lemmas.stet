@@ -63,7 +63,7 @@ internal proof fn shrinks(sum: Wide, ratio: F64) {
 
   if is_covered {
     shrinks_once(sum.head, ratio)
-    shrinks_once(sum.tail, ratio)
+    shrinks_once(sum.tail, ratio)  // The prover finds this one, but the reason is the same.
   }
 }
 

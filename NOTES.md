@@ -1,10 +1,7 @@
 # Notes
 
 ## Open questions
-- SPEC.md doesn't say how a shop's summary reaches the retailer. We take it that a summary has to be able to leave its process, so it can be written as JSON or bytes.
-- SPEC.md doesn't say which sample skewness it means. We give the adjusted Fisher-Pearson one (G1), as spreadsheets do.
-- Should reading hold a `Summary` to the exact limits on its mean, variance and skewness, as it does a correlation? Today a made-up report can spoil a saved total. `{"count":2,"lowest":0,"highest":1,"center":[0,0],"squares":1,"cubes":2}` is read, and after `add(1.0)` it's written as a summary that's refused. Exact limits would refuse the report in the first place, but `stet accept` allows them only if old data is given up (`Summary:lost`). We leave that to the owner, and keep the looser limits that README.md lists.
-- Should callers be able to compare summaries with `==`? Today they can only compare statistics. Two summaries of the same measurements can differ in their last digits, so `==` could mislead.
+None.
 
 ## Rules that must always hold
 1. I get the answers that the textbook two-pass formulas give, up to rounding, even if my values are huge, tiny, or large and close together, and however long the stream.
@@ -15,6 +12,13 @@
 6. A NaN or an infinity is refused, and leaves my summary as it was.
 7. A summary never grows, and an update takes constant time, however long the stream.
 8. A summary of real measurements that I write reads back exactly, and one that's outside README.md's limits is refused.
+9. In a fading summary, a measurement's weight depends on its age alone. I get the weighted two-pass answers, in whatever order my measurements arrive, and however they're split and merged. That's up to rounding, and a measurement over 500 half-lives old may count for less, or for nothing.
+10. A wild reading fades like any other, and a long silence doesn't spoil what follows.
+11. A half-life is finite and above zero. Fading summaries with different half-lives are never merged, even if one is empty.
+12. A fading summary is never read as a plain one, nor the reverse.
+13. Summaries that I've already written, as JSON or bytes, stay readable.
+
+Rules 1 to 8 hold of fading summaries too, with weighted averages in the formulas. There, rule 3 is about an empty summary with the same half-life, and rule 6 covers times as well as values.
 
 ## Other rules
 - A statistic that's too small for an F64, such as the variance of values near 1e-200, rounds to 0 and isn't reported as a failure.
@@ -22,3 +26,5 @@
 - If there are too few measurements and they're also all equal, the reason given is `:too_few`.
 - A failure of the caller's own picking function passes through, and none of that batch is taken in.
 - A written summary includes its stream's lowest and highest values as they are. Its other numbers are scaled, and are only meant for this package to read.
+- If a merge has both different half-lives and too many measurements, the reason given is the half-lives. A bad half-life is also reported before a bad record.
+- A fading summary's lowest and highest values never fade, so a written one still shows a wild reading that no longer counts.

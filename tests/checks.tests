@@ -133,7 +133,7 @@ fn check_long_summary(summary: Summary, column: Column) {
       expect summary.skewness(form) fails :no_spread
     } else {
       // Here the cubes that cancel can be far larger than the skewness that's left.
-      error = tolerance * column.skewness_bound()
+      error = column.skewness_bound(parts)
       check_close(() => summary.skewness(form), column.skewness(form), error)
     }
   }

@@ -6,6 +6,7 @@ pub module
 
 must not panic
 
+import ./src/fading_summary
 import ./src/pair_summary
 import ./src/problems
 import ./src/summary
@@ -13,6 +14,8 @@ import ./src/summary
 pub type Count = summary.Count
 pub type Summary = summary.Summary
 pub type PairSummary = pair_summary.PairSummary
+pub type FadingSummary = fading_summary.FadingSummary
 pub type Form = summary.Form
 pub type Refusal = problems.Refusal
+pub type HalfLifeRefusal = problems.HalfLifeRefusal
 pub type NoAnswer = problems.NoAnswer

@@ -2,7 +2,7 @@
 
 // Why a summary didn't take something in. It's then left as it was.
 pub type Refusal =
-  | not_finite          // The measurement is a NaN or an infinity.
+  | not_finite          // The measurement, or its time, is a NaN or an infinity.
   | not_finite_at(Int)  // The record at this index of a batch gave one.
   | too_many            // The count wouldn't fit in an Int.
 
@@ -19,6 +19,21 @@ pub Refusal is Shown {
 // Names the record of a batch that was at fault.
 internal fn Refusal.at(self, index: Int) -> Refusal {
   if self is :not_finite { :not_finite_at(index) } else { self }
+}
+
+// Why a half-life was refused. It isn't a case of Refusal, since programs that only use plain
+// summaries match on all of those.
+pub type HalfLifeRefusal =
+  | invalid_half_life     // It's zero, negative, infinite or a NaN.
+  | different_half_lives  // Two summaries can't be merged, and are left as they were.
+
+pub HalfLifeRefusal is Shown {
+  fn text(self) -> Text {
+    match self {
+      :invalid_half_life => "a half-life must be finite and above zero"
+      :different_half_lives => "summaries with different half-lives can't be merged"
+    }
+  }
 }
 
 // Why a statistic has no value.

@@ -32,6 +32,14 @@ pub fn Vast.new(value: F64) -> Vast {
   rounded(fraction.ldexp(53).to_int_clamped(), exponent - 53)
 }
 
+// Returns 2^fraction, for a fraction from 0 to 1. It's only as accurate as an F64.
+pub fn Vast.two_to_the(fraction: F64) -> Vast {
+  claim result.digits > 0
+
+  digits = fraction.exp2().ldexp(52).to_int_clamped(1 << 52, 1 << 53)
+  rounded(i128(digits) << (precision - 53), 1 - precision)
+}
+
 pub fn Vast.plus(self, other: Vast) -> Vast {
   claim if @digits >= 0 and other.digits >= 0 { result.digits >= 0 }
   claim if @digits > 0 and other.digits >= 0 { result.digits > 0 }
@@ -69,6 +77,19 @@ pub fn Vast.over(self, divisor: Vast) -> Vast {
   if @digits == 0 { return self }
   quotient = long_division(@digits.abs(), divisor.digits)
   rounded(if @digits < 0 { -quotient } else { quotient }, @exponent - divisor.exponent - precision)
+}
+
+// Halving this many times takes any number to 0.
+pub const most_halvings = 2 * exponent_limit + 1
+
+pub type Halvings = Int where 0 <= it <= most_halvings
+
+// This is exact, unless the number becomes 0.
+pub fn Vast.halved(self, times: Halvings) -> Vast {
+  claim if @digits >= 0 { result.digits >= 0 }
+
+  if @digits == 0 or @exponent - times < -exponent_limit { return Vast {} }
+  Vast { ..self, exponent: @exponent - times }
 }
 
 // Returns an infinity if the number is too large for an F64.

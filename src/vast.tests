@@ -66,4 +66,6 @@ test "a number that's too small even for this becomes 0" {
   least = Vast { digits: 1 << 119, exponent: -exponent_limit }
   expect least.times(Vast(1.0)) == least
   expect least.times(Vast(0.5)) == Vast {}
+  expect least.halved(0) == least and least.halved(1) == Vast {}
+  expect Vast { ..least, exponent: exponent_limit }.halved(most_halvings) == Vast {}
 }

@@ -1,0 +1,230 @@
+// The summary of a stream of single measurements, in which old ones count for less.
+//
+// A measurement's age is the latest time less its own, and its weight is 2^(-age / half-life).
+
+import ./periods { is_half_life, periods_between, weight_in_period }
+import ./problems { HalfLifeRefusal, NoAnswer, Refusal, in_range }
+import ./summary { Count }
+import ./vast { Halvings, Vast }
+
+pub type FadingSummary {
+  pub readonly half_life: F64,
+  pub readonly count: Count = 0,
+  internal readonly latest: F64 = 0.0,
+  internal readonly lowest: F64 = 0.0,
+  internal readonly highest: F64 = 0.0,
+
+  // The mean is anchor + offset, and the anchor is a measurement from the latest time. So when a
+  // stream settles on one value, the offset fades with all of its digits, and leaves no rounding.
+  anchor: F64 = 0.0,
+  offset: Vast = Vast {},
+
+  // In these sums, weights are measured against the start of the latest time's period.
+  internal readonly weight: Vast = Vast {},
+  internal readonly squares: Vast = Vast {},  // The weighted squares of the deviations.
+  cubes: Vast = Vast {},                      // The weighted cubes.
+}
+  claim is_half_life(@half_life)
+  claim if @count == 0 { identical(self, FadingSummary { half_life: @half_life }) }
+  claim @latest.is_finite() and @anchor.is_finite()
+  claim @lowest.is_finite() and @highest.is_finite() and @lowest <= @highest
+  claim if @count > 0 { @weight.digits > 0 }
+  claim @squares.digits >= 0
+
+// Returns the summary of no measurements. The half-life is in the same unit as their times.
+pub fn FadingSummary.new(half_life: F64) -> FadingSummary fails HalfLifeRefusal {
+  claim fails == not (0.0 < half_life < F64.infinity())
+  claim if succeeds {
+    result.half_life == half_life and result.count == 0
+  } else {
+    fails :invalid_half_life
+  }
+
+  if not is_half_life(half_life) { fail :invalid_half_life }
+  FadingSummary { half_life }
+}
+
+// Takes in one measurement, in constant time. Times may repeat, and come in any order.
+pub fn FadingSummary.add(edit self, value: F64, time: F64) fails Refusal {
+  claim fails == (not value.is_finite() or not time.is_finite() or old @count == Int.max_value())
+  claim if fails {
+    if value.is_finite() and time.is_finite() { fails :too_many } else { fails :not_finite }
+  }
+
+  claim if succeeds { @joins(old self, @only(value, time)) } else { identical(self, old self) }
+  claim never allocates
+
+  if not (value.is_finite() and time.is_finite()) { fail :not_finite }
+  @take_in(@only(value, time))
+}
+
+// The sum of the weights, which is 0 if there are no measurements, and otherwise at least 1.
+pub fn FadingSummary.total_weight(self) -> F64 {
+  @weight.over(weight_in_period(@latest, @half_life)).to_float()
+}
+
+// The time that ages are measured from.
+pub fn FadingSummary.latest_time(self) -> F64 fails NoAnswer {
+  claim if @count == 0 { fails :too_few } else { succeeds and result == @latest }
+
+  if @count == 0 { fail :too_few }
+  @latest
+}
+
+pub fn FadingSummary.mean(self) -> F64 fails NoAnswer {
+  claim (fails :too_few) == (@count == 0)
+  claim never (fails :no_spread)
+  claim if succeeds { result.is_finite() and @lowest <= result <= @highest }
+
+  if @count == 0 { fail :too_few }
+  in_range(@center().to_float().clamp(@lowest, @highest))
+}
+
+// The weighted average of the squared deviations. There's no sample form.
+pub fn FadingSummary.variance(self) -> F64 fails NoAnswer {
+  claim (fails :too_few) == (@count == 0)
+  claim never (fails :no_spread)
+  claim if succeeds { result >= 0.0 and result.is_finite() }
+
+  in_range(@average(@squares).to_float())
+}
+
+// The square root of the variance. It's accurate even if the variance is out of an F64's range.
+pub fn FadingSummary.standard_deviation(self) -> F64 fails NoAnswer {
+  claim (fails :too_few) == (@count == 0)
+  claim never (fails :no_spread)
+  claim if succeeds { result >= 0.0 and result.is_finite() }
+
+  in_range(@average(@squares).root())
+}
+
+// Is positive if the longer tail is on the high side. It's g1, with weighted averages.
+pub fn FadingSummary.skewness(self) -> F64 fails NoAnswer {
+  claim (fails :too_few) == (@count < 2)
+  claim if @count >= 2 and @lowest == @highest { fails :no_spread }
+  claim if succeeds { result.is_finite() }
+
+  ratio = @over_squares(@cubes)
+  size = ratio.squared().times(@weight).over(@squares).root()
+  in_range(if ratio.digits < 0 { -size } else { size })
+}
+
+internal fn FadingSummary.center(self) -> Vast { Vast(@anchor).plus(@offset) }
+
+// Turns a weighted sum into a weighted average.
+internal fn FadingSummary.average(self, sum: Vast) -> Vast fails NoAnswer {
+  if @count == 0 { fail :too_few }
+  sum.over(@weight)
+}
+
+// A sum of squares below 2^-4000 counts as no spread. Any two different values that are up to 500
+// half-lives old give at least 2^-2650. And what a sum loses when one of its terms becomes 0 is
+// less than 2^-6500, so it never shows in a ratio.
+internal const faintest_spread = Vast(1.0).halved(4000)
+
+// Skewness and the line both divide by the sum of squares, and so need two different values.
+internal fn FadingSummary.over_squares(self, sum: Vast) -> Vast fails NoAnswer {
+  if @count < 2 { fail :too_few }
+
+  has_faded = @squares.digits == 0 or @squares.exponent < faintest_spread.exponent
+  if @lowest == @highest or has_faded { fail :no_spread }
+  sum.over(@squares)
+}
+
+// Returns a summary of just this measurement, with the same half-life.
+internal fn FadingSummary.only(self, value: F64, time: F64) -> FadingSummary {
+  require value.is_finite(), time.is_finite()
+
+  FadingSummary {
+    half_life: @half_life,
+    count: 1,
+    latest: time,
+    lowest: value,
+    highest: value,
+    anchor: value,
+    weight: weight_in_period(time, @half_life),
+  }
+}
+
+fn FadingSummary.take_in(edit self, other: FadingSummary) fails Refusal {
+  require other.half_life == @half_life
+
+  if other.count > Int.max_value() - @count { fail :too_many }
+  if other.count == 0 { return }
+
+  self = if @count == 0 {
+    other
+  } else if @latest >= other.latest {
+    combine(self, other, Blend(self, other))
+  } else {
+    combine(other, self, Blend(other, self))
+  }
+}
+
+// How the weights of two summaries go together, once the earlier one's have faded.
+internal data Blend {
+  halvings: Halvings,  // What takes the earlier summary's sums to the later one's period.
+  weight: Vast,
+  later_share: Vast,
+  earlier_share: Vast,
+  between_groups: Vast,  // The weight of the squared gap between their means.
+} where weight.digits > 0 and between_groups.digits >= 0
+
+internal fn Blend.new(later: FadingSummary, earlier: FadingSummary) -> Blend {
+  require later.count >= 1, earlier.count >= 1
+
+  halvings = periods_between(earlier.latest, later.latest, later.half_life)
+  faded = earlier.weight.halved(halvings)
+  weight = later.weight.plus(faded)
+  earlier_share = faded.over(weight)
+  Blend {
+    halvings,
+    weight,
+    later_share: later.weight.over(weight),
+    earlier_share,
+    between_groups: later.weight.times(earlier_share),
+  }
+}
+
+// This is the plain summary's pairwise update, with weights in place of counts.
+internal fn combine(later: FadingSummary, earlier: FadingSummary, blend: Blend) -> FadingSummary {
+  require later.count >= 1, 1 <= earlier.count <= Int.max_value() - later.count
+
+  gap = later.gap_to(earlier)
+  growth = gap.squared().times(blend.between_groups)
+  squares = earlier.squares.halved(blend.halvings)
+  imbalance = blend.later_share.times(squares).minus(blend.earlier_share.times(later.squares))
+  lopsidedness = growth.times(blend.later_share.minus(blend.earlier_share))
+  cubes_growth = gap.times(lopsidedness.plus(three.times(imbalance)))
+  FadingSummary {
+    ..later,
+    count: later.count + earlier.count,
+    lowest: min(later.lowest, earlier.lowest),
+    highest: max(later.highest, earlier.highest),
+    offset: later.offset.plus(gap.times(blend.earlier_share)),
+    weight: blend.weight,
+    squares: later.squares.plus(squares).plus(growth),
+    cubes: later.cubes.plus(earlier.cubes.halved(blend.halvings)).plus(cubes_growth),
+  }
+}
+
+const three = Vast(3.0)
+
+// Returns how far the other's mean is above this one. The anchors go first, since they subtract
+// exactly when they're close.
+internal fn FadingSummary.gap_to(self, other: FadingSummary) -> Vast {
+  Vast(other.anchor).minus(Vast(@anchor)).plus(other.offset.minus(@offset))
+}
+
+// Says that this has the half-life of `a`, and the count, range and latest time of both together.
+internal spec fn FadingSummary.joins(self, a: FadingSummary, b: FadingSummary) -> Bool {
+  @half_life == a.half_life
+    and @count == a.count + b.count
+    and if a.count == 0 or b.count == 0 {
+      identical(self, if b.count == 0 { a } else { b })
+    } else {
+      @latest == max(a.latest, b.latest)
+        and @lowest == min(a.lowest, b.lowest)
+        and @highest == max(a.highest, b.highest)
+    }
+}

@@ -1,0 +1,92 @@
+// Worked examples of fading summaries. The numbered ones are their owner's.
+
+import runstats { FadingSummary, HalfLifeRefusal, Refusal }
+
+// Each reading is a value and its time.
+pub fn fade(half_life: F64, readings: [(F64, F64)]) -> FadingSummary {
+  var summary = FadingSummary(half_life)
+  for (value, time) in readings { summary.add(value, time) }
+  summary
+}
+
+pub const first_case: List<(F64, F64)> = [(14.0, 0.0), (7.0, 10.0), (0.0, 20.0)]
+
+pub fn check_first_case(summary: FadingSummary, start: F64 = 0.0) {
+  expect summary.half_life == 10.0 and summary.count == 3
+  expect summary.total_weight() == 1.75
+  expect summary.latest_time() == start + 20.0
+  expect summary.mean() == 4.0 and summary.variance() == 26.0
+  expect summary.standard_deviation() == 26.0.sqrt()
+  expect summary.skewness().is_near(0.8598938233, 1e-10)
+}
+
+test "1: weights halve with each half-life, in any order and from any start" {
+  order = each([0, 1, 2], [0, 2, 1], [1, 0, 2], [1, 2, 0], [2, 0, 1], [2, 1, 0])
+  start = each(0.0, 1_800_000_000.0, -15.0)
+  check_first_case(fade(10.0, order.map(i => (first_case[i].0, start + first_case[i].1))), start)
+}
+
+test "5: a wild reading leaves no damage, whether it comes first or last" {
+  var steady = List<(F64, F64)>()
+  for time in 1..=5000 { steady.extend([(19.0, F64(time)), (21.0, F64(time))]) }
+  summary = fade(1.0, each([(1e300, 0.0)] + steady, steady + [(1e300, 0.0)]))
+  expect summary.count == 10_001 and summary.total_weight() == 4.0
+  expect summary.mean() == 20.0 and summary.variance() == 1.0
+  expect summary.skewness().is_near(0.0, 1e-15)
+}
+
+test "7: a large offset doesn't disturb the variance" {
+  summary = fade(10.0, [4.0, 7.0, 13.0, 16.0].map(value => (1e15 + value, 5.0)))
+  expect summary.total_weight() == 4.0 and summary.variance() == 22.5
+}
+
+test "7: equal values have a variance of exactly zero, and no skewness" {
+  value = each(0.1, 0.0, -1e-320, F64.max_value())
+  summary = fade(10.0, [(value, 0.0), (value, 3.0), (value, 7.0)])
+  expect summary.mean() == value and summary.variance() == 0.0
+  expect summary.skewness() fails :no_spread
+}
+
+test "8: a half-life must be finite and above zero" {
+  expect FadingSummary(each(0.0, -0.0, -1.0, F64.infinity(), F64.nan())) fails :invalid_half_life
+  expect FadingSummary(each(5e-324, F64.max_value())) succeeds
+}
+
+expect "{HalfLifeRefusal.invalid_half_life}" == "a half-life must be finite and above zero"
+
+// A program that only uses plain summaries may have a match like this, so Refusal can't gain a
+// case.
+fn is_bad_number(reason: Refusal) -> Bool {
+  match reason {
+    :not_finite | :not_finite_at(_) => true
+    :too_many => false
+  }
+}
+
+expect is_bad_number(:not_finite)
+
+test "an empty summary has no weight, no latest time and no statistics" {
+  empty = FadingSummary(10.0)
+  expect empty.half_life == 10.0 and empty.count == 0 and empty.total_weight() == 0.0
+  expect empty.latest_time() fails :too_few
+  expect empty.mean() fails :too_few
+  expect empty.variance() fails :too_few
+  expect empty.standard_deviation() fails :too_few
+  expect empty.skewness() fails :too_few
+}
+
+test "one measurement has a weight of 1, and too few for a skewness" {
+  one = fade(10.0, [(3.0, -7.0)])
+  expect one.total_weight() == 1.0 and one.latest_time() == -7.0
+  expect one.mean() == 3.0 and one.variance() == 0.0
+  expect one.skewness() fails :too_few
+}
+
+test "a value or a time that isn't finite is refused, and changes nothing" {
+  before = fade(10.0, first_case[..each(0, 3)])
+  var summary = copy before
+  bad = each(F64.nan(), F64.infinity(), -F64.infinity())
+  expect summary.add(bad, 30.0) fails :not_finite
+  expect summary.add(1.0, bad) fails :not_finite
+  expect summary == before
+}

@@ -5,8 +5,8 @@ import ./streams { Point }
 import ./textbook { Column }
 
 // The error that's allowed is one part in 10^13 of the statistic's natural size.
-const parts = 10_000_000_000_000
-const tolerance = 1.0 / F64(parts)
+pub const parts = 10_000_000_000_000
+pub const tolerance = 1.0 / F64(parts)
 
 pub fn summarize(values: [F64]) -> Summary {
   var summary = Summary()
@@ -141,7 +141,7 @@ fn check_long_summary(summary: Summary, column: Column) {
 
 // Allows `error`, and one more in the answer's last place. Only an answer that is that close to
 // overflowing may be reported as too large.
-fn check_close(statistic: fn() -> F64 fails NoAnswer, exact: F64, error: F64) {
+pub fn check_close(statistic: fn() -> F64 fails NoAnswer, exact: F64, error: F64) {
   expected = saturated(exact)
   allowed = error + max(expected.abs() * F64.epsilon(), 5e-324)
   actual = statistic() catch reason {
@@ -155,4 +155,4 @@ fn check_close(statistic: fn() -> F64 fails NoAnswer, exact: F64, error: F64) {
 }
 
 // Brings an infinity in to the largest F64, so that it can be compared within a tolerance.
-fn saturated(exact: F64) -> F64 { exact.clamp(-F64.max_value(), F64.max_value()) }
+pub fn saturated(exact: F64) -> F64 { exact.clamp(-F64.max_value(), F64.max_value()) }

@@ -49,3 +49,59 @@ pub fn Scatter.points(self) -> List<Point> {
 pub fn zip(xs: [F64], ys: [F64]) -> List<Point> {
   List.filled_by(xs.size, i => Point { x: xs[i], y: ys[i] })
 }
+
+// Times of the kinds that fading tends to get wrong.
+pub type Timing = steady | bursts | late | far_apart | silences | timestamps | any_times(Shape)
+
+pub type HalfLife = one | ordinary | any_magnitude | least | most
+
+pub fn HalfLife.length(self, seed: u64) -> F64 {
+  var rng = random.new(seed)
+  match self {
+    :one => 1.0
+    :ordinary => (3.0 * rng.normal()).exp()
+    :any_magnitude => (1.0 + rng.float()).ldexp(rng.between(-1074, 1022))
+    :least => 5e-324 * F64(1 + rng.below(3))
+    :most => F64.max_value() / F64(1 + rng.below(3))
+  }
+}
+
+pub fn times(timing: Timing, half_life: F64, length: Size, seed: u64) -> List<F64> {
+  if timing is :any_times(shape) { return stream(shape, length, seed) }
+
+  var rng = random.new(seed), now = if timing is :timestamps { 1.8e15 } else { 3.0 * rng.normal() }
+  silences = [60.0, 400.0, 499.0, 1100.0, 2500.0, 6000.0, 9900.0, 1e6]
+  var drawn = List<F64>()
+  for _ in 0..length {
+    now += match timing {
+      :bursts => F64(rng.below(4) / 3)
+      :late => 5.0 * rng.normal()
+      :far_apart => 150.0 * rng.float()
+      :silences if rng.below(6) == 0 => silences[rng.below(silences.size)]
+      else => 0.3
+    }
+
+    drawn.push((now * half_life).clamp(-F64.max_value(), F64.max_value()))
+  }
+
+  drawn
+}
+
+pub data Timed { x: F64, y: F64, time: F64 }
+
+// A stream of pairs with times, and the half-life that they fade by.
+pub data History { scatter: Scatter, timing: Timing, pace: HalfLife, seed: u64 }
+
+pub fn History.half_life(self) -> F64 { @pace.length(@seed) }
+
+pub fn History.readings(self) -> List<Timed> {
+  points = @scatter.points()
+  drawn = times(@timing, @half_life(), points.size, ~@seed)
+  List.filled_by(points.size, i => Timed { x: points[i].x, y: points[i].y, time: drawn[i] })
+}
+
+pub fn shuffled(readings: [Timed], seed: u64) -> List<Timed> {
+  var rng = random.new(seed), order = copy readings
+  rng.shuffle(edit order)
+  order
+}

@@ -26,6 +26,38 @@ pub fn Column.weighted(values: [F64], times: [Integer]) -> Column {
   Column { count, total, deviations, times }
 }
 
+// Even the cube of the largest F64 counts for nothing at this age, beside that of the smallest.
+const oldest_age = 10_000
+
+// Returns the age in whole half-lives, and the fraction of one that's left, or none if it's older.
+pub fn age(time: F64, latest: F64, half_life: F64) -> (Int, F64)? {
+  division = to_whole(latest).sub(to_whole(time)).div_rem_floor(to_whole(half_life))
+    else panic("a half-life isn't zero")
+  whole = try division.quotient.to_int()
+  if whole >= oldest_age { return none }
+  (whole, quotient(division.remainder, to_whole(half_life)))
+}
+
+// Returns 2^-age for each age, all multiplied by one number that makes them whole. Only the power
+// of the fraction is rounded.
+pub fn weights(ages: [(Int, F64)]) -> List<Integer> {
+  oldest = ages.map(age => age.0).max() else return []
+  ages.map(((whole, fraction)) => {
+    digits = Integer.from_float(0.5.pow(fraction).ldexp(53)) else panic("it's from 0.5 to 1")
+    digits.shl(Size(oldest - whole))
+  })
+}
+
+// Returns the sum of the weights, given that the largest is 1.
+pub fn Column.total_weight(self) -> F64 {
+  var largest = @times[0]
+  for weight in @times {
+    if weight.compare(largest) > 0 { largest = weight }
+  }
+
+  quotient(@count, largest)
+}
+
 pub fn Column.mean(self) -> F64 { quotient(@total, @denominator()) }
 
 pub fn Column.variance(self, form: Form) -> F64 {

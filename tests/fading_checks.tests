@@ -1,0 +1,94 @@
+// Compares what a fading summary reports with the textbook's weighted answers.
+
+import big { Integer }
+import runstats { FadingSummary, NoAnswer }
+import ./checks { check_close, parts, saturated, tolerance }
+import ./streams { Timed }
+import ./textbook { Column }
+
+pub fn fade_x(half_life: F64, readings: [Timed]) -> FadingSummary {
+  var summary = FadingSummary(half_life)
+  for reading in readings { summary.add(reading.x, reading.time) }
+  summary
+}
+
+// The readings of a stream that isn't empty, with the weights that their ages give them.
+type Weighed {
+  half_life: F64,
+  count: Int,
+  latest: F64,
+  readings: List<Timed>,
+  weights: List<Integer>,
+  recent: List<Timed>,  // Those that are up to 500 half-lives old.
+}
+
+fn weigh(half_life: F64, all: [Timed]) -> Weighed {
+  latest = all.map(reading => reading.time).max() else panic("there's a reading")
+  var readings = List<Timed>(), ages = List<(Int, F64)>(), recent = List<Timed>()
+  for reading in all {
+    age = textbook.age(reading.time, latest, half_life) else continue
+    readings.push(reading)
+    ages.push(age)
+    if age <= (500, 0.0) { recent.push(reading) }
+  }
+
+  Weighed { half_life, count: all.size, latest, readings, weights: textbook.weights(ages), recent }
+}
+
+// One half of the readings.
+type Half { column: Column, has_recent_spread: Bool }
+
+fn Weighed.half(self, pick: fn(Timed) -> F64) -> Half {
+  Half {
+    column: Column.weighted(@readings.map(reading => pick(reading)), @weights),
+    has_recent_spread: @recent.any(reading => pick(reading) != pick(@recent[0])),
+  }
+}
+
+// Checks a summary of the readings' x values.
+pub fn check_fading(summary: FadingSummary, half_life: F64, readings: [Timed]) {
+  if readings.is_empty() {
+    expect summary == FadingSummary(half_life)
+    return
+  }
+
+  stream = weigh(half_life, readings)
+  check_half(summary, stream, stream.half(reading => reading.x))
+}
+
+fn check_half(summary: FadingSummary, stream: Weighed, half: Half) {
+  column = half.column
+  expect summary.half_life == stream.half_life and summary.count == stream.count
+  expect summary.latest_time() == stream.latest
+  expect summary.total_weight().is_near(column.total_weight(), tolerance * column.total_weight())
+
+  variance = column.variance(:population)
+  deviation = column.standard_deviation(:population)
+  check_close(() => summary.mean(), column.mean(), tolerance * deviation)
+  check_close(() => summary.variance(), variance, tolerance * saturated(variance))
+  check_close(() => summary.standard_deviation(), deviation, tolerance * deviation)
+  if is_defined(() => summary.skewness(), stream, half) {
+    check_close(
+      () => summary.skewness(),
+      column.skewness(:population),
+      column.skewness_bound(parts),
+    )
+  }
+}
+
+// Checks the reason for a statistic that needs two different values. If only the distant past has
+// those, it may be undefined, but any number that it gives has to be the right one.
+fn is_defined(statistic: fn() -> F64 fails NoAnswer, stream: Weighed, half: Half) -> Bool {
+  if stream.count < 2 {
+    expect statistic() fails :too_few
+    return false
+  }
+
+  if half.column.is_constant() {
+    expect statistic() fails :no_spread
+    return false
+  }
+
+  _ = statistic() catch reason { return half.has_recent_spread or reason != :no_spread }
+  true
+}

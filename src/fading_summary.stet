@@ -5,7 +5,7 @@
 import ./periods { is_half_life, periods_between, weight_in_period }
 import ./problems { HalfLifeRefusal, NoAnswer, Refusal, in_range }
 import ./summary { Count }
-import ./vast { Halvings, Vast }
+import ./vast { Bits, Halvings, Vast }
 
 pub type FadingSummary {
   pub readonly half_life: F64,
@@ -44,6 +44,19 @@ pub fn FadingSummary.new(half_life: F64) -> FadingSummary fails HalfLifeRefusal 
   FadingSummary { half_life }
 }
 
+// Returns the summary of the number that `pick` finds in each record, at the time that `pick_time`
+// finds.
+pub fn FadingSummary.of<T: Any, E>(
+  half_life: F64,
+  records: [T],
+  pick: fn(T) -> F64 fails E,
+  pick_time: fn(T) -> F64 fails E,
+) -> FadingSummary fails HalfLifeRefusal | Refusal | E {
+  var summary = FadingSummary(half_life)
+  summary.add_all(records, pick, pick_time)
+  summary
+}
+
 // Takes in one measurement, in constant time. Times may repeat, and come in any order.
 pub fn FadingSummary.add(edit self, value: F64, time: F64) fails Refusal {
   claim fails == (not value.is_finite() or not time.is_finite() or old @count == Int.max_value())
@@ -56,6 +69,42 @@ pub fn FadingSummary.add(edit self, value: F64, time: F64) fails Refusal {
 
   if not (value.is_finite() and time.is_finite()) { fail :not_finite }
   @take_in(@only(value, time))
+}
+
+// Takes in the number that `pick` finds in each record, at the time that `pick_time` finds. If one
+// is refused, or either function fails, none of the batch is taken in.
+pub fn FadingSummary.add_all<T: Any, E>(
+  edit self,
+  records: [T],
+  pick: fn(T) -> F64 fails E,
+  pick_time: fn(T) -> F64 fails E,
+) fails Refusal | E {
+  claim if succeeds { @count == old @count + records.size } else { identical(self, old self) }
+  claim @half_life == old @half_life
+
+  var draft = self
+  for index, record in records {
+    value = pick(record)
+    time = pick_time(record)
+    draft.add(value, time) catch reason { fail reason.at(index) }
+  }
+
+  self = draft
+}
+
+// Takes in all that another summary with the same half-life stands for, in constant time. Ages
+// then run from the later of their latest times.
+pub fn FadingSummary.merge(edit self, other: FadingSummary) fails HalfLifeRefusal | Refusal {
+  claim (fails HalfLifeRefusal.different_half_lives) == (other.half_life != old @half_life)
+  claim if other.half_life == old @half_life {
+    if old @count + other.count > Int.max_value() { fails Refusal.too_many } else { succeeds }
+  }
+
+  claim if succeeds { @joins(old self, other) } else { identical(self, old self) }
+  claim never allocates
+
+  if other.half_life != @half_life { fail HalfLifeRefusal.different_half_lives }
+  @take_in(other)
 }
 
 // The sum of the weights, which is 0 if there are no measurements, and otherwise at least 1.
@@ -154,11 +203,23 @@ fn FadingSummary.take_in(edit self, other: FadingSummary) fails Refusal {
 
   self = if @count == 0 {
     other
-  } else if @latest >= other.latest {
+  } else if @order() >= other.order() {
     combine(self, other, Blend(self, other))
   } else {
     combine(other, self, Blend(other, self))
   }
+}
+
+// A merge starts from the summary with the later time. The other fields break a tie, so that it
+// rounds the same way whichever is merged into the other.
+internal fn FadingSummary.order(self) -> (u64, Count, (u64, u64, u64), (Bits, Bits, Bits, Bits)) {
+  values = (@lowest.bits(), @highest.bits(), @anchor.bits())
+  (
+    @latest.ordered_bits(),
+    @count,
+    values,
+    (@offset.bits(), @weight.bits(), @squares.bits(), @cubes.bits()),
+  )
 }
 
 // How the weights of two summaries go together, once the earlier one's have faded.

@@ -110,6 +110,11 @@ pub fn Vast.root(self) -> F64 {
   scaled((if exponent % 2 == 0 { lead } else { 2.0 * lead }).sqrt(), exponent.floor_div(2))
 }
 
+// These tell two numbers apart, but aren't in their order.
+pub type Bits = (i128, Int)
+
+pub fn Vast.bits(self) -> Bits { (@digits, @exponent) }
+
 // Returns the digits that an F64 can hold, and the power of two that they're multiplied by.
 fn Vast.leading_digits(self) -> (F64, Int) {
   dropped = precision - 63

@@ -12,6 +12,12 @@ pub fn fade_x(half_life: F64, readings: [Timed]) -> FadingSummary {
   summary
 }
 
+pub fn merged_fading(first: FadingSummary, second: FadingSummary) -> FadingSummary {
+  var both = copy first
+  both.merge(second)
+  both
+}
+
 // The readings of a stream that isn't empty, with the weights that their ages give them.
 type Weighed {
   half_life: F64,

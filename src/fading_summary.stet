@@ -34,11 +34,8 @@ pub type FadingSummary {
 // Returns the summary of no measurements. The half-life is in the same unit as their times.
 pub fn FadingSummary.new(half_life: F64) -> FadingSummary fails HalfLifeRefusal {
   claim fails == not (0.0 < half_life < F64.infinity())
-  claim if succeeds {
-    result.half_life == half_life and result.count == 0
-  } else {
-    fails :invalid_half_life
-  }
+  claim if fails { fails :invalid_half_life }
+  claim if succeeds { result.half_life == half_life and result.count == 0 }
 
   if not is_half_life(half_life) { fail :invalid_half_life }
   FadingSummary { half_life }
@@ -178,6 +175,14 @@ internal fn FadingSummary.over_squares(self, sum: Vast) -> Vast fails NoAnswer {
   has_faded = @squares.digits == 0 or @squares.exponent < faintest_spread.exponent
   if @lowest == @highest or has_faded { fail :no_spread }
   sum.over(@squares)
+}
+
+// The two halves of a stream of pairs have the same times, and so the same weights.
+internal fn FadingSummary.has_weights_of(self, other: FadingSummary) -> Bool {
+  @half_life == other.half_life
+    and @count == other.count
+    and @latest.bits() == other.latest.bits()
+    and @weight == other.weight
 }
 
 // Returns a summary of just this measurement, with the same half-life.

@@ -107,11 +107,14 @@ fn check_line(pairs: PairSummary, x: Column, y: Column) {
     expect pairs.intercept() fails :no_spread
   } else {
     check_close(() => pairs.slope(), textbook.slope(x, y), textbook.slope_bound(x, y, parts))
-    error = tolerance * y.mean().abs()
-      + tolerance * y.standard_deviation(:population)
-      + textbook.climb_bound(x, y, parts)
-    check_close(() => pairs.intercept(), textbook.intercept(x, y), error)
+    check_close(() => pairs.intercept(), textbook.intercept(x, y), intercept_error(x, y))
   }
+}
+
+pub fn intercept_error(x: Column, y: Column) -> F64 {
+  tolerance * y.mean().abs()
+    + tolerance * y.standard_deviation(:population)
+    + textbook.climb_bound(x, y, parts)
 }
 
 // Checks a stream in which each point came a given number of times.

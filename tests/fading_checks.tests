@@ -1,8 +1,8 @@
 // Compares what a fading summary reports with the textbook's weighted answers.
 
 import big { Integer }
-import runstats { FadingSummary, NoAnswer }
-import ./checks { check_close, parts, saturated, tolerance }
+import runstats { FadingPairSummary, FadingSummary, NoAnswer }
+import ./checks { check_close, intercept_error, parts, saturated, tolerance }
 import ./streams { Timed }
 import ./textbook { Column }
 
@@ -13,6 +13,19 @@ pub fn fade_x(half_life: F64, readings: [Timed]) -> FadingSummary {
 }
 
 pub fn merged_fading(first: FadingSummary, second: FadingSummary) -> FadingSummary {
+  var both = copy first
+  both.merge(second)
+  both
+}
+
+pub fn fade_pairs(half_life: F64, readings: [Timed]) -> FadingPairSummary {
+  FadingPairSummary.of(half_life, readings, r => r.x, r => r.y, r => r.time)
+}
+
+pub fn merged_fading_pairs(
+  first: FadingPairSummary,
+  second: FadingPairSummary,
+) -> FadingPairSummary {
   var both = copy first
   both.merge(second)
   both
@@ -60,6 +73,31 @@ pub fn check_fading(summary: FadingSummary, half_life: F64, readings: [Timed]) {
 
   stream = weigh(half_life, readings)
   check_half(summary, stream, stream.half(reading => reading.x))
+}
+
+pub fn check_fading_pairs(pairs: FadingPairSummary, half_life: F64, readings: [Timed]) {
+  if readings.is_empty() {
+    expect pairs == FadingPairSummary(half_life)
+    return
+  }
+
+  stream = weigh(half_life, readings)
+  x_half = stream.half(reading => reading.x)
+  y_half = stream.half(reading => reading.y)
+  check_half(pairs.x, stream, x_half)
+  check_half(pairs.y, stream, y_half)
+  expect pairs.half_life() == half_life and pairs.count() == stream.count
+  expect pairs.latest_time() == stream.latest and pairs.total_weight() == pairs.y.total_weight()
+
+  (x, y) = (x_half.column, y_half.column)
+  error = textbook.covariance_bound(x, y, :population, parts)
+  check_close(() => pairs.covariance(), textbook.covariance(x, y, :population), error)
+  has_line = is_defined(() => pairs.slope(), stream, x_half)
+  expect is_defined(() => pairs.intercept(), stream, x_half) == has_line
+  if has_line {
+    check_close(() => pairs.slope(), textbook.slope(x, y), textbook.slope_bound(x, y, parts))
+    check_close(() => pairs.intercept(), textbook.intercept(x, y), intercept_error(x, y))
+  }
 }
 
 fn check_half(summary: FadingSummary, stream: Weighed, half: Half) {

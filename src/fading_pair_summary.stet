@@ -1,7 +1,9 @@
 // The summary of a stream of (x, y) pairs, in which old ones count for less. Each pair has a time,
 // which is apart from its x, though often equal to it.
 
-import ./fading_summary { Blend, FadingSummary, combine }
+import bytes { Bytes }
+import json { Json }
+import ./fading_summary { Blend, FadingSummary, combine, rounding_allowance }
 import ./problems { HalfLifeRefusal, NoAnswer, Refusal, in_range }
 import ./vast { Vast }
 
@@ -164,5 +166,31 @@ fn combine_pairs(later: FadingPairSummary, earlier: FadingPairSummary) -> Fading
     x: combine(later.x, earlier.x, blend),
     y: combine(later.y, earlier.y, blend),
     products: later.products.plus(earlier.products.halved(blend.halvings)).plus(growth),
+  }
+}
+
+// What a fading summary of pairs is written as.
+pub data WrittenFadingPairs { x: FadingSummary, y: FadingSummary, products: Vast }
+
+pub FadingPairSummary is Json, Bytes
+
+pub FadingPairSummary is StandIn {
+  fn stand_in(self) -> WrittenFadingPairs {
+    WrittenFadingPairs { x: @x, y: @y, products: @products }
+  }
+
+  rejection = "must be a fading summary that some pairs could have"
+
+  fn from_stand_in(take written: WrittenFadingPairs) -> FadingPairSummary? {
+    WrittenFadingPairs { x, y, products } = written
+    is_plausible = if x.lowest == x.highest or y.lowest == y.highest {
+      products == Vast {}
+    } else {
+      // This is the Cauchy-Schwarz inequality, which says that a correlation is between -1 and 1.
+      limit = x.padded_squares().times(y.padded_squares())
+      products.squared().is_at_most(limit.times(Vast(1.0 + rounding_allowance).squared()))
+    }
+
+    if is_plausible and x.has_weights_of(y) { FadingPairSummary { x, y, products } } else { none }
   }
 }

@@ -2,6 +2,8 @@
 //
 // A measurement's age is the latest time less its own, and its weight is 2^(-age / half-life).
 
+import bytes { Bytes }
+import json { Json }
 import ./periods { is_half_life, periods_between, weight_in_period }
 import ./problems { HalfLifeRefusal, NoAnswer, Refusal, in_range }
 import ./summary { Count }
@@ -166,7 +168,7 @@ internal fn FadingSummary.average(self, sum: Vast) -> Vast fails NoAnswer {
 // A sum of squares below 2^-4000 counts as no spread. Any two different values that are up to 500
 // half-lives old give at least 2^-2650. And what a sum loses when one of its terms becomes 0 is
 // less than 2^-6500, so it never shows in a ratio.
-internal const faintest_spread = Vast(1.0).halved(4000)
+const faintest_spread = Vast(1.0).halved(4000)
 
 // Skewness and the line both divide by the sum of squares, and so need two different values.
 internal fn FadingSummary.over_squares(self, sum: Vast) -> Vast fails NoAnswer {
@@ -281,6 +283,108 @@ const three = Vast(3.0)
 internal fn FadingSummary.gap_to(self, other: FadingSummary) -> Vast {
   Vast(other.anchor).minus(Vast(@anchor)).plus(other.offset.minus(@offset))
 }
+
+// What a fading summary is written as. It and a plain one each have fields that the other lacks,
+// and that can't be left out, so neither is read as the other.
+pub data WrittenFading {
+  half_life: F64,
+  count: Count,
+  latest: F64,
+  lowest: F64,
+  highest: F64,
+  anchor: F64,
+  offset: Vast,
+  weight: Vast,
+  squares: Vast,
+  cubes: Vast,
+}
+
+pub FadingSummary is Json, Bytes
+
+pub FadingSummary is StandIn {
+  fn stand_in(self) -> WrittenFading {
+    WrittenFading {
+      half_life: @half_life,
+      count: @count,
+      latest: @latest,
+      lowest: @lowest,
+      highest: @highest,
+      anchor: @anchor,
+      offset: @offset,
+      weight: @weight,
+      squares: @squares,
+      cubes: @cubes,
+    }
+  }
+
+  rejection = "must be a fading summary that some measurements could have"
+
+  fn from_stand_in(take written: WrittenFading) -> FadingSummary? {
+    WrittenFading {
+      half_life,
+      count,
+      latest,
+      lowest,
+      highest,
+      anchor,
+      offset,
+      weight,
+      squares,
+      cubes,
+    } = written
+
+    if not is_half_life(half_life) { return none }
+    if count == 0 {
+      empty = FadingSummary { half_life }
+      return if written == empty.stand_in() { empty } else { none }
+    }
+
+    are_finite = latest.is_finite() and lowest.is_finite() and highest.is_finite()
+    if not (are_finite
+        and lowest <= anchor <= highest
+        and weight.digits > 0
+        and squares.digits >= 0) {
+      return none
+    }
+
+    summary = FadingSummary {
+      half_life,
+      count,
+      latest,
+      lowest,
+      highest,
+      anchor,
+      offset,
+      weight,
+      squares,
+      cubes,
+    }
+
+    if summary.is_plausible() { summary } else { none }
+  }
+}
+
+// How far rounding may take a total weight or a correlation past its limit, as a part of it.
+internal const rounding_allowance = 1e-13
+
+// Tests what holds of any stream, so that a wild sum can't spread through merges. The limits on the
+// sums are twice as loose as the exact ones. A spread can fade, and so has no lower limit.
+fn FadingSummary.is_plausible(self) -> Bool {
+  most_weight = F64(@count) * (1.0 + rounding_allowance)
+  if not (1.0 - rounding_allowance <= @total_weight() <= most_weight) { return false }
+  if @lowest == @highest {
+    return @offset == Vast {} and @squares == Vast {} and @cubes == Vast {}
+  }
+
+  width = Vast(@highest).minus(Vast(@lowest))
+  @count >= 2
+    and @lowest <= @center().to_float() <= @highest
+    and @squares.is_at_most(@weight.times(width.squared()).halved(1))
+    and @cubes.abs().halved(1).is_at_most(width.times(@padded_squares()))
+}
+
+// The sum of squares may fade to 0 before a sum that it limits does, so this leaves room for that.
+internal fn FadingSummary.padded_squares(self) -> Vast { @squares.plus(faintest_spread) }
 
 // Says that this has the half-life of `a`, and the count, range and latest time of both together.
 internal spec fn FadingSummary.joins(self, a: FadingSummary, b: FadingSummary) -> Bool {

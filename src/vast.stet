@@ -54,6 +54,10 @@ pub fn Vast.plus(self, other: Vast) -> Vast {
 
 pub fn Vast.minus(self, other: Vast) -> Vast { @plus(Vast { ..other, digits: -other.digits }) }
 
+pub fn Vast.abs(self) -> Vast { Vast { ..self, digits: @digits.abs() } }
+
+pub fn Vast.is_at_most(self, limit: Vast) -> Bool { limit.minus(self).digits >= 0 }
+
 pub fn Vast.times(self, other: Vast) -> Vast {
   claim if @digits >= 0 and other.digits >= 0 { result.digits >= 0 }
   claim if @digits == other.digits { result.digits >= 0 }

@@ -37,6 +37,12 @@ test "each operation is right to 115 binary digits" (first: Drawn, second: Drawn
   expect is_rounding(a.over(divisor).exact().mul(divisor.exact()).sub(top), top)
 }
 
+test "numbers compare as their exact values do" (first: Drawn, second: Drawn) {
+  (a, b) = (first.number(), second.number())
+  expect a.is_at_most(b) == (a.exact().compare(b.exact()) <= 0)
+  expect a.abs().exact() == a.exact().abs()
+}
+
 test "a number less itself is exactly 0" (drawn: Drawn) {
   expect drawn.number().minus(drawn.number()) == Vast {}
 }

@@ -2,9 +2,10 @@
 
 import bytes
 import json
-import runstats { PairSummary }
+import runstats { FadingPairSummary, PairSummary }
 import ./checks { merged_pairs, summarize_points }
-import ./streams { Scatter }
+import ./fading_checks { fade_pairs, merged_fading_pairs }
+import ./streams { History, Scatter }
 
 // A Plain type owns no memory and points to none, so all of its values are the same size.
 fn has_fixed_size<T: Plain>(_value: T) -> Bool { true }
@@ -12,6 +13,8 @@ fn has_fixed_size<T: Plain>(_value: T) -> Bool { true }
 // These stop compiling if a summary gains a list, a map, a text or a box.
 expect has_fixed_size(PairSummary())
 expect has_fixed_size(PairSummary().x)
+expect has_fixed_size(FadingPairSummary(1.0))
+expect has_fixed_size(FadingPairSummary(1.0).x)
 
 test "a written summary is short, however many measurements it stands for" (scatter: Scatter) {
   var pairs = summarize_points(scatter.points())
@@ -19,5 +22,14 @@ test "a written summary is short, however many measurements it stands for" (scat
     expect bytes.encode(pairs.x).size <= 110 and json.encode(pairs.x).size <= 300
     expect bytes.encode(pairs).size <= 250 and json.encode(pairs).size <= 700
     pairs = merged_pairs(pairs, pairs)
+  }
+}
+
+test "so is a written fading summary" (history: History) {
+  var pairs = fade_pairs(history.half_life(), history.readings())
+  for _ in 0..57 {
+    expect bytes.encode(pairs.x).size <= 220 and json.encode(pairs.x).size <= 550
+    expect bytes.encode(pairs).size <= 500 and json.encode(pairs).size <= 1200
+    pairs = merged_fading_pairs(pairs, pairs)
   }
 }

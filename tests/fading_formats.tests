@@ -1,0 +1,120 @@
+// Writes fading summaries, and reads them back.
+
+import bytes
+import codec
+import json
+import runstats { FadingPairSummary, FadingSummary, PairSummary, Summary }
+import ./checks { summarize_points }
+import ./fading_checks { check_fading_pairs, fade_pairs, merged_fading, merged_fading_pairs }
+import ./fading_pair_summary { third_case }
+import ./fading_summary { check_first_case, fade, first_case }
+import ./streams { History, Point, Shape, Timed, shuffled, stream }
+
+fn check_reads_back(pairs: FadingPairSummary) {
+  expect json.decode<FadingPairSummary>(json.encode(pairs)) == pairs
+  expect bytes.try_decode<FadingPairSummary>(bytes.encode(pairs)) == pairs
+  expect json.decode<FadingSummary>(json.encode(pairs.x)) == pairs.x
+  expect bytes.try_decode<FadingSummary>(bytes.encode(pairs.x)) == pairs.x
+}
+
+fn sent(summary: FadingSummary, as_json: Bool) -> FadingSummary {
+  if as_json { return json.decode<FadingSummary>(json.encode(summary)) }
+  bytes.try_decode<FadingSummary>(bytes.encode(summary)) else panic("it should read back")
+}
+
+test "2: summaries that were written and read back can be merged, or added to" {
+  as_json = each(true, false)
+  var earlier = sent(fade(10.0, first_case[..2]), as_json)
+  later = sent(fade(10.0, first_case[2..]), as_json)
+  check_first_case(merged_fading(earlier, later))
+  check_first_case(merged_fading(later, earlier))
+
+  earlier.add(0.0, 20.0)
+  check_first_case(earlier)
+}
+
+test "a summary reads back exactly, in any order and with a vast count" (history: History) {
+  readings = history.readings()
+  var pairs = fade_pairs(history.half_life(), readings)
+  check_reads_back(pairs)
+  for _ in 0..57 { pairs = merged_fading_pairs(pairs, pairs) }
+  for reading in shuffled(readings, history.seed) {
+    pairs.add(reading.y, reading.x, reading.time)
+    check_reads_back(pairs)
+  }
+}
+
+// The sums reach 0 at different times, and one mustn't then be past the limit that another sets.
+test "a summary reads back at each stage, as its spread fades to nothing" {
+  first = each(F64.max_value(), 1.0, 5e-324)
+  y_step = each(0.0, 1e300)
+  var pairs = fade_pairs(1.0, [Timed { x: first, y: -first, time: 0.0 }])
+  for step in 1..=400 {
+    pairs.add(0.0, y_step * F64(step % 2), 37.3 * F64(step))
+    check_reads_back(pairs)
+  }
+}
+
+test "pairs on an exact line read back, though rounding may take their correlation past 1" {
+  xs = stream(each(Shape.all), each(2, 3, 40, 2000), 1)
+  factor = each(1.0, -0.7)
+  gap = each(0.0, 0.1)
+  line = List.filled_by(xs.size, i => Timed { x: xs[i], y: factor * xs[i], time: gap * F64(i) })
+  check_reads_back(fade_pairs(3.0, line))
+}
+
+test "8: a fading summary is never read as a plain one, nor the reverse" {
+  size = each(0, 1, 3)
+  fading = fade_pairs(10.0, third_case[..size])
+  plain = summarize_points(third_case[..size].map(r => Point { x: r.x, y: r.y }))
+  single = fade(10.0, first_case[..size])
+  for text in [json.encode(fading), json.encode(single)] {
+    expect json.try_decode<Summary>(text) is none and json.try_decode<PairSummary>(text) is none
+  }
+
+  for written in [bytes.encode(fading), bytes.encode(single)] {
+    expect bytes.try_decode<Summary>(written) is none
+    expect bytes.try_decode<PairSummary>(written) is none
+  }
+
+  for text in [json.encode(plain), json.encode(plain.x)] {
+    expect json.try_decode<FadingSummary>(text) is none
+    expect json.try_decode<FadingPairSummary>(text) is none
+  }
+
+  for written in [bytes.encode(plain), bytes.encode(plain.x)] {
+    expect bytes.try_decode<FadingSummary>(written) is none
+    expect bytes.try_decode<FadingPairSummary>(written) is none
+  }
+}
+
+// Summaries outlive the programs that wrote them, so these have to stay readable. They also pin
+// down where periods start, which the written weights depend on.
+test "pairs that were written by the first version can be carried on with" {
+  text = `{"x":{"half_life":10,"count":2,"latest":5,"lowest":0,"highest":3,"anchor":0,`
+    + `"offset":{"digits":"1329227995784915872903807060280344574","exponent":-120},`
+    + `"weight":{"digits":"704929597171888265604729564202795008","exponent":-118},`
+    + `"squares":{"digits":"704929597171888265604729564202795007","exponent":-117},`
+    + `"cubes":{"digits":"704929597171888265604729564202795005","exponent":-117}},`
+    + `"y":{"half_life":10,"count":2,"latest":5,"lowest":1,"highest":4,"anchor":4,`
+    + `"offset":{"digits":"-1329227995784915872903807060280344574","exponent":-120},`
+    + `"weight":{"digits":"704929597171888265604729564202795008","exponent":-118},`
+    + `"squares":{"digits":"704929597171888265604729564202795007","exponent":-117},`
+    + `"cubes":{"digits":"-704929597171888265604729564202795005","exponent":-117}},`
+    + `"products":{"digits":"-704929597171888265604729564202795007","exponent":-117}}`
+  hex = "8333a78badf8b28292b6b7e6623ecd66fb66b6c3870138748a3603f1060b23252cc684a685598802c719ce"
+    + "45e4e200000000000014408292b6b7e6621ecd66fb66b6c3871fffffffffffffffff3874e2000000000000"
+    + "00008292b6b7e6621ecd66fb66b6c3871ffdffffffffffffff3874e20000000000002440e2000000000000"
+    + "0840e200000000000000008292b6b7e6621effffffffffffff1ffeffffffffffffff38778292b6b7e6621e"
+    + "ce66fb66b6c387003875028a3603f1060b23252cc684a685598802c719ce45e4e200000000000014408292"
+    + "b6b7e6621ecd66fb66b6c3871fffffffffffffffff3874e2000000000000f03f8292b6b7e6623ecd66fb66"
+    + "b6c387033874e20000000000002440e20000000000001040e200000000000010408292b6b7e6623effffff"
+    + "ffffffff0238778292b6b7e6621ece66fb66b6c38700387502"
+
+  var pairs = json.decode<FadingPairSummary>(text)
+  expect bytes.try_decode<FadingPairSummary>(codec.from_hex(hex) else panic("it's hex")) == pairs
+
+  pairs.add(2.0, 2.0, 12.0)
+  written = [Timed { x: 3.0, y: 1.0, time: -5.0 }, Timed { x: 0.0, y: 4.0, time: 5.0 }]
+  check_fading_pairs(pairs, 10.0, written + [Timed { x: 2.0, y: 2.0, time: 12.0 }])
+}

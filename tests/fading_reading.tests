@@ -1,0 +1,242 @@
+// Offers fading summaries that were made up or damaged.
+
+import bytes { Bytes }
+import json { Json }
+import runstats { FadingPairSummary, FadingSummary }
+import ./fading_checks { fade_pairs, merged_fading_pairs }
+import ./fading_summary { fade }
+import ./streams { Timed }
+
+// These have the layout of a written summary, and none of its rules.
+data Sum { digits: i128, exponent: Int }
+
+data Fields is Json, Bytes {
+  half_life: F64,
+  count: Int,
+  latest: F64,
+  lowest: F64,
+  highest: F64,
+  anchor: F64,
+  offset: Sum,
+  weight: Sum,
+  squares: Sum,
+  cubes: Sum,
+}
+
+data PairFields is Json, Bytes { x: Fields, y: Fields, products: Sum }
+
+const zero = Sum { digits: 0, exponent: 0 }
+
+// Returns value * 2^power, for a value that isn't 0.
+fn sum(value: F64, power: Int = 0) -> Sum {
+  (fraction, exponent) = value.frexp()
+  digits = fraction.ldexp(53).to_int() else panic("the value is finite")
+  Sum { digits: i128(digits) * (1 << 67), exponent: exponent - 120 + power }
+}
+
+// The values all come at time 0, so the weight is their count.
+fn fields_of(values: [F64]) -> Fields {
+  json.decode<Fields>(json.encode(fade(10.0, values.map(value => (value, 0.0)))))
+}
+
+// Also expects JSON and bytes to agree, and each half of a pair to be held to the same rules.
+fn is_read(fields: Fields) -> Bool {
+  from_json = json.try_decode<FadingSummary>(json.encode(fields))
+  expect bytes.try_decode<FadingSummary>(bytes.encode(fields)) == from_json
+
+  level = Fields {
+    ..fields,
+    lowest: 0.0,
+    highest: 0.0,
+    anchor: 0.0,
+    offset: zero,
+    squares: zero,
+    cubes: zero,
+  }
+
+  expect are_read(fields, level, zero) == (from_json is not none)
+  expect are_read(level, fields, zero) == (from_json is not none)
+  from_json is not none
+}
+
+fn are_read(x: Fields, y: Fields, products: Sum) -> Bool {
+  fields = PairFields { x, y, products }
+  from_json = json.try_decode<FadingPairSummary>(json.encode(fields))
+  expect bytes.try_decode<FadingPairSummary>(bytes.encode(fields)) == from_json
+  from_json is not none
+}
+
+// Its range is 1 wide, its weight is 4, and its sum of squares is 1.
+fn four() -> Fields { fields_of([0.0, 0.0, 1.0, 1.0]) }
+
+const just_over = 1.0 + 1e-15
+
+test "an invalid half-life is refused, even if the summary is empty" {
+  fields = fields_of([1.0, 1.0, 4.0][..each(0..=3)])
+  expect is_read(fields)
+  expect not is_read(Fields { ..fields, half_life: each(0.0, -1.0, F64.infinity(), F64.nan()) })
+}
+
+fn with_one_replaced(fields: Fields, value: F64) -> List<Fields> {
+  [
+    Fields { ..fields, latest: value },
+    Fields { ..fields, lowest: value },
+    Fields { ..fields, highest: value },
+    Fields { ..fields, anchor: value },
+  ]
+}
+
+fn with_one_sum_replaced(fields: Fields, value: Sum) -> List<Fields> {
+  [
+    Fields { ..fields, offset: value },
+    Fields { ..fields, weight: value },
+    Fields { ..fields, squares: value },
+    Fields { ..fields, cubes: value },
+  ]
+}
+
+test "a NaN or an infinity is refused in every field" {
+  fields = fields_of([1.0, 1.0, 4.0][..each(0..=3)])
+  for forged in with_one_replaced(fields, each(F64.nan(), F64.infinity(), -F64.infinity())) {
+    expect not is_read(forged)
+  }
+}
+
+test "a sum is refused if it's wild, or not in the form that's written" {
+  bad = each(
+    sum(1.0, 9000),
+    sum(-1.0, 9000),
+    sum(1.0, -11_000),
+    Sum { digits: 1 << 119, exponent: Int.max_value() },
+    Sum { digits: i128.min_value(), exponent: -130 },
+    Sum { digits: 1, exponent: 0 },
+    Sum { digits: 0, exponent: 1 },
+  )
+
+  for forged in with_one_sum_replaced(four(), bad) { expect not is_read(forged) }
+  expect not are_read(four(), four(), bad)
+}
+
+test "an empty summary must hold nothing" {
+  empty = fields_of([])
+  for forged in with_one_replaced(empty, 1.0) + with_one_sum_replaced(empty, sum(1.0)) {
+    expect not is_read(forged)
+  }
+
+  expect not are_read(empty, empty, sum(1.0, -9000))
+}
+
+test "the total weight is from 1 to the count" {
+  light = Fields { ..four(), squares: sum(0.25) }
+  expect is_read(Fields { ..light, weight: sum(each(1.0 - 0.9e-13, 4.0 + 3.6e-13)) })
+  expect not is_read(Fields {
+    ..light,
+    weight: each(sum(1.0 - 1.1e-13), sum(4.0 + 4.4e-13), sum(-4.0), zero),
+  })
+
+  expect not is_read(Fields { ..light, count: each(-1, 0, 3) })
+}
+
+test "the mean, and the value that it's measured from, are in the range" {
+  middle = Fields { ..four(), anchor: 0.5 }
+  sign = each(1.0, -1.0)
+  expect is_read(Fields { ..middle, offset: sum(sign * 0.5) })
+  expect not is_read(Fields { ..middle, offset: sum(sign * 0.5 * just_over) })
+  expect not is_read(Fields { ..middle, anchor: 0.5 + sign, offset: sum(-sign) })
+  expect not is_read(Fields { ..middle, offset: zero, lowest: 1.0, highest: 0.0 })
+}
+
+test "the sums are read up to the limits that README.md gives, and no further" {
+  expect is_read(Fields { ..four(), squares: each(zero, sum(2.0)), cubes: zero })
+  expect not is_read(Fields {
+    ..four(),
+    squares: each(sum(-1.0, -9000), sum(2.0 * just_over)),
+    cubes: zero,
+  })
+
+  sign = each(1.0, -1.0)
+  (squares, power) = each((sum(1.0), 0), (zero, -4000))
+  expect is_read(Fields { ..four(), squares, cubes: sum(sign * 2.0, power) })
+  expect not is_read(Fields { ..four(), squares, cubes: sum(sign * 2.0 * just_over, power) })
+}
+
+test "equal values have no spread or skew, and one value has no range" {
+  equal = fields_of(List.filled(each(1, 5), 1.5))
+  faint = sum(1.0, -9000)
+  expect is_read(equal)
+  expect not is_read(
+    each(
+      Fields { ..equal, offset: faint },
+      Fields { ..equal, squares: faint },
+      Fields { ..equal, cubes: faint },
+    )
+  )
+  expect is_read(Fields { ..equal, highest: 2.0 }) == (equal.count > 1)
+}
+
+test "the halves of a pair must have the same half-life, count, latest time and weight" {
+  other = each(
+    Fields { ..four(), half_life: 5.0 },
+    Fields { ..four(), count: 5 },
+    Fields { ..four(), latest: 10.0 },
+    Fields { ..four(), weight: sum(3.0) },
+  )
+
+  expect is_read(other)
+  expect not are_read(four(), other, zero) and not are_read(other, four(), zero)
+}
+
+test "a correlation may pass 1 or -1 only by rounding" {
+  sign = each(1.0, -1.0)
+  expect are_read(four(), four(), sum(sign * (1.0 + 0.9e-13)))
+  expect not are_read(four(), four(), sum(sign * (1.0 + 1.1e-13)))
+
+  level = fields_of([1.0, 1.0, 1.0, 1.0])
+  expect are_read(level, four(), zero)
+  expect not are_read(level, four(), sum(sign, -9000))
+    and not are_read(four(), level, sum(sign, -9000))
+}
+
+fn sample_pairs() -> FadingPairSummary {
+  fade_pairs(3.0, [
+    Timed { x: 1.1, y: -20.0, time: 0.5 },
+    Timed { x: 2.3, y: 0.7, time: 4.0 },
+    Timed { x: 7.9, y: 45.1, time: 2.0 },
+  ])
+}
+
+test "bytes that are cut short or run on are refused" {
+  written = bytes.encode(sample_pairs())
+  for size in 0..written.size {
+    expect bytes.try_decode<FadingPairSummary>(written[..size]) is none
+  }
+
+  expect bytes.try_decode<FadingPairSummary>(written + [0]) is none
+  expect bytes.try_decode<FadingSummary>(written) is none
+}
+
+// Some damage gives another possible summary, which no reader could tell from a real one.
+test "bytes with one changed are refused, or give answers within the limits" {
+  written = bytes.encode(sample_pairs())
+  for at in 0..written.size {
+    for byte in 0..256 {
+      var damaged = copy written
+      damaged[at] = u8(byte)
+      pairs = bytes.try_decode<FadingPairSummary>(damaged) else continue
+      check_possible(pairs)
+      check_possible(merged_fading_pairs(pairs, sample_pairs()))
+    }
+  }
+}
+
+fn check_possible(pairs: FadingPairSummary) {
+  expect 1.0 <= pairs.total_weight() <= F64(pairs.count())
+  for half in [pairs.x, pairs.y] {
+    Fields { lowest, highest, .. } = json.decode<Fields>(json.encode(half))
+    expect lowest <= half.mean() <= highest
+    expect half.standard_deviation() <= highest - lowest
+  }
+
+  expect pairs.covariance().abs()
+    <= pairs.x.standard_deviation() * pairs.y.standard_deviation() * (1.0 + 2e-13)
+}

@@ -1,7 +1,7 @@
 // Holds fading summaries to the weighted two-pass formulas, on awkward values and times.
 
 import ./fading_checks { check_fading, fade_x }
-import ./streams { HalfLife, History, Scatter, Shape, Timed, Timing, shuffled }
+import ./streams { HalfLife, History, Scatter, Shape, Timed, Timing, shuffled, stream }
 
 test "awkward streams match the textbook, in any order" (history: History) {
   readings = history.readings()
@@ -62,4 +62,11 @@ test "a wild reading is accurate at each stage of its fading, and leaves the res
 
     if step is 1 | 8 | 20 | 40 | 70 | 110 { check_fading(fade_x(1.0, readings), 1.0, readings) }
   }
+}
+
+test "longer streams match the textbook" {
+  values = stream(each(Shape.all), 2000, 1)
+  half_life = each(30.0, 1e7)
+  readings = List.filled_by(2000, i => Timed { x: values[i], y: 0.0, time: 1.8e9 + 0.7 * F64(i) })
+  check_fading(fade_x(half_life, readings), half_life, readings)
 }

@@ -80,9 +80,14 @@ pub fn FadingSummary.add_all<T: Any, E>(
 ) fails Refusal | E {
   claim if succeeds { @count == old @count + records.size } else { identical(self, old self) }
   claim @half_life == old @half_life
+  claim if succeeds { records.all(record => pick_time(record) <= @latest) }
 
   var draft = self
   for index, record in records {
+    invariant draft.count == @count + index
+    invariant records[..index].all(seen => pick_time(seen) <= draft.latest)
+    invariant records[..index].all(seen => pick(seen).is_finite() and pick_time(seen).is_finite())
+
     value = pick(record)
     time = pick_time(record)
     draft.add(value, time) catch reason { fail reason.at(index) }
@@ -120,12 +125,11 @@ pub fn FadingSummary.latest_time(self) -> F64 fails NoAnswer {
 }
 
 pub fn FadingSummary.mean(self) -> F64 fails NoAnswer {
-  claim (fails :too_few) == (@count == 0)
-  claim never (fails :no_spread)
+  claim if @count == 0 { fails :too_few } else { succeeds }
   claim if succeeds { result.is_finite() and @lowest <= result <= @highest }
 
   if @count == 0 { fail :too_few }
-  in_range(@center().to_float().clamp(@lowest, @highest))
+  @center().to_float().clamp(@lowest, @highest)
 }
 
 // The weighted average of the squared deviations. There's no sample form.
@@ -219,14 +223,11 @@ fn FadingSummary.take_in(edit self, other: FadingSummary) fails Refusal {
 
 // A merge starts from the summary with the later time. The other fields break a tie, so that it
 // rounds the same way whichever is merged into the other.
-internal fn FadingSummary.order(self) -> (u64, Count, (u64, u64, u64), (Bits, Bits, Bits, Bits)) {
-  values = (@lowest.bits(), @highest.bits(), @anchor.bits())
-  (
-    @latest.ordered_bits(),
-    @count,
-    values,
-    (@offset.bits(), @weight.bits(), @squares.bits(), @cubes.bits()),
-  )
+internal fn FadingSummary.order(
+  self,
+) -> (F64, Count, (u64, u64, u64, u64), (Bits, Bits, Bits, Bits)) {
+  values = (@latest.bits(), @lowest.bits(), @highest.bits(), @anchor.bits())
+  (@latest, @count, values, (@offset.bits(), @weight.bits(), @squares.bits(), @cubes.bits()))
 }
 
 // How the weights of two summaries go together, once the earlier one's have faded.

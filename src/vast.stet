@@ -98,7 +98,8 @@ pub fn Vast.halved(self, times: Halvings) -> Vast {
 
 // Returns an infinity if the number is too large for an F64.
 pub fn Vast.to_float(self) -> F64 {
-  claim if @digits >= 0 { not (result < 0.0) }
+  claim not result.is_nan()
+  claim if @digits >= 0 { result >= 0.0 }
 
   (lead, exponent) = @leading_digits()
   scaled(lead, exponent)
@@ -108,7 +109,7 @@ pub fn Vast.to_float(self) -> F64 {
 pub fn Vast.root(self) -> F64 {
   require @digits >= 0
 
-  claim not (result < 0.0)
+  claim result >= 0.0
 
   (lead, exponent) = @leading_digits()
   scaled((if exponent % 2 == 0 { lead } else { 2.0 * lead }).sqrt(), exponent.floor_div(2))
@@ -125,8 +126,21 @@ fn Vast.leading_digits(self) -> (F64, Int) {
   (F64(Int(@digits >> dropped)), @exponent + dropped)
 }
 
-// `ldexp` keeps the sign anyway, but the prover can't see inside it.
-fn scaled(value: F64, exponent: Int) -> F64 { value.ldexp(exponent).copysign(value) }
+// This is `ldexp` for a value from 1 to 2^64 in size, in a form that the prover can follow. It
+// takes two steps, since the whole power may not fit in an F64. Past their limits, the result is 0
+// or an infinity anyway.
+fn scaled(value: F64, exponent: Int) -> F64 {
+  first = exponent.clamp(-1022, 1023)
+  value * power_of_two(first) * power_of_two((exponent - first).clamp(-1022, 1023))
+}
+
+fn power_of_two(exponent: Int) -> F64 {
+  require -1022 <= exponent <= 1023
+
+  claim result > 0.0 and result.is_finite()
+
+  F64.from_bits(u64(exponent + 1023) << 52)
+}
 
 // Drops the digits that don't fit.
 fn rounded(digits: Unrounded, exponent: Int) -> Vast {

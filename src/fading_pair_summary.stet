@@ -164,6 +164,7 @@ fn FadingPairSummary.take_in(edit self, other: FadingPairSummary) fails Refusal 
 
 fn combine_pairs(later: FadingPairSummary, earlier: FadingPairSummary) -> FadingPairSummary {
   require later.count() >= 1, 1 <= earlier.count() <= Int.max_value() - later.count()
+  require later.x.latest >= earlier.x.latest
 
   blend = Blend(later.x, earlier.x)
   growth = later.x.gap_to(earlier.x).times(later.y.gap_to(earlier.y)).times(blend.between_groups)

@@ -20,6 +20,7 @@ pub type FadingSummary {
   // stream settles on one value, the offset fades with all of its digits, and leaves no rounding.
   anchor: F64 = 0.0,
   offset: Vast = Vast {},
+  varied_at: F64? = none,  // The latest time of a measurement that differs from the anchor.
 
   // In these sums, weights are measured against the start of the latest time's period.
   internal readonly weight: Vast = Vast {},
@@ -28,8 +29,14 @@ pub type FadingSummary {
 }
   claim is_half_life(@half_life)
   claim if @count == 0 { identical(self, FadingSummary { half_life: @half_life }) }
-  claim @latest.is_finite() and @anchor.is_finite()
-  claim @lowest.is_finite() and @highest.is_finite() and @lowest <= @highest
+  claim @latest.is_finite() and @lowest.is_finite() and @highest.is_finite()
+  claim @lowest <= @anchor <= @highest
+  claim if @varied_at is some(time) {
+    @lowest < @highest and time.is_finite() and time <= @latest
+  } else {
+    @lowest == @highest
+  }
+
   claim if @count > 0 { @weight.digits > 0 }
   claim @squares.digits >= 0
 
@@ -169,17 +176,17 @@ internal fn FadingSummary.average(self, sum: Vast) -> Vast fails NoAnswer {
   sum.over(@weight)
 }
 
-// A sum of squares below 2^-4000 counts as no spread. Any two different values that are up to 500
-// half-lives old give at least 2^-2650. And what a sum loses when one of its terms becomes 0 is
-// less than 2^-6500, so it never shows in a ratio.
-const faintest_spread = Vast(1.0).halved(4000)
+// If the values have all been equal for more than this many periods, they count as having no
+// spread. What's left of it is so faint that a skewness could be nothing but rounding.
+const spread_periods = 512
 
 // Skewness and the line both divide by the sum of squares, and so need two different values.
 internal fn FadingSummary.over_squares(self, sum: Vast) -> Vast fails NoAnswer {
   if @count < 2 { fail :too_few }
 
-  has_faded = @squares.digits == 0 or @squares.exponent < faintest_spread.exponent
-  if @lowest == @highest or has_faded { fail :no_spread }
+  varied_at = @varied_at else fail :no_spread
+  if periods_between(varied_at, @latest, @half_life) > spread_periods { fail :no_spread }
+  if @squares.digits == 0 { fail :no_spread }  // Only a made-up summary can get here.
   sum.over(@squares)
 }
 
@@ -194,6 +201,8 @@ internal fn FadingSummary.has_weights_of(self, other: FadingSummary) -> Bool {
 // Returns a summary of just this measurement, with the same half-life.
 internal fn FadingSummary.only(self, value: F64, time: F64) -> FadingSummary {
   require value.is_finite(), time.is_finite()
+
+  claim result.count == 1 and result.latest == time and result.lowest == value == result.highest
 
   FadingSummary {
     half_life: @half_life,
@@ -225,8 +234,9 @@ fn FadingSummary.take_in(edit self, other: FadingSummary) fails Refusal {
 // rounds the same way whichever is merged into the other.
 internal fn FadingSummary.order(
   self,
-) -> (F64, Count, (u64, u64, u64, u64), (Bits, Bits, Bits, Bits)) {
-  values = (@latest.bits(), @lowest.bits(), @highest.bits(), @anchor.bits())
+) -> (F64, Count, (u64, u64, u64, u64, u64), (Bits, Bits, Bits, Bits)) {
+  values =
+    (@latest.bits(), @lowest.bits(), @highest.bits(), @anchor.bits(), (@varied_at else 0.0).bits())
   (@latest, @count, values, (@offset.bits(), @weight.bits(), @squares.bits(), @cubes.bits()))
 }
 
@@ -258,6 +268,7 @@ internal fn Blend.new(later: FadingSummary, earlier: FadingSummary) -> Blend {
 // This is the plain summary's pairwise update, with weights in place of counts.
 internal fn combine(later: FadingSummary, earlier: FadingSummary, blend: Blend) -> FadingSummary {
   require later.count >= 1, 1 <= earlier.count <= Int.max_value() - later.count
+  require later.latest >= earlier.latest
 
   gap = later.gap_to(earlier)
   growth = gap.squared().times(blend.between_groups)
@@ -271,10 +282,18 @@ internal fn combine(later: FadingSummary, earlier: FadingSummary, blend: Blend) 
     lowest: min(later.lowest, earlier.lowest),
     highest: max(later.highest, earlier.highest),
     offset: later.offset.plus(gap.times(blend.earlier_share)),
+    varied_at: latest_variation(later, earlier),
     weight: blend.weight,
     squares: later.squares.plus(squares).plus(growth),
     cubes: later.cubes.plus(earlier.cubes.halved(blend.halvings)).plus(cubes_growth),
   }
+}
+
+// Returns the latest time at which either summary has a value other than the later one's anchor.
+fn latest_variation(later: FadingSummary, earlier: FadingSummary) -> F64? {
+  in_earlier = if earlier.anchor == later.anchor { earlier.varied_at } else { some(earlier.latest) }
+  time = in_earlier else return later.varied_at
+  max(time, later.varied_at else time)
 }
 
 const three = Vast(3.0)
@@ -295,6 +314,7 @@ pub data WrittenFading {
   highest: F64,
   anchor: F64,
   offset: Vast,
+  varied_at: F64?,
   weight: Vast,
   squares: Vast,
   cubes: Vast,
@@ -312,6 +332,7 @@ pub FadingSummary is StandIn {
       highest: @highest,
       anchor: @anchor,
       offset: @offset,
+      varied_at: @varied_at,
       weight: @weight,
       squares: @squares,
       cubes: @cubes,
@@ -329,6 +350,7 @@ pub FadingSummary is StandIn {
       highest,
       anchor,
       offset,
+      varied_at,
       weight,
       squares,
       cubes,
@@ -341,7 +363,14 @@ pub FadingSummary is StandIn {
     }
 
     are_finite = latest.is_finite() and lowest.is_finite() and highest.is_finite()
+    varies_with_range = if varied_at is some(time) {
+      lowest < highest and time.is_finite() and time <= latest
+    } else {
+      lowest == highest
+    }
+
     if not (are_finite
+        and varies_with_range
         and lowest <= anchor <= highest
         and weight.digits > 0
         and squares.digits >= 0) {
@@ -356,6 +385,7 @@ pub FadingSummary is StandIn {
       highest,
       anchor,
       offset,
+      varied_at,
       weight,
       squares,
       cubes,
@@ -385,7 +415,7 @@ fn FadingSummary.is_plausible(self) -> Bool {
 }
 
 // The sum of squares may fade to 0 before a sum that it limits does, so this leaves room for that.
-internal fn FadingSummary.padded_squares(self) -> Vast { @squares.plus(faintest_spread) }
+internal fn FadingSummary.padded_squares(self) -> Vast { @squares.plus(Vast(1.0).halved(4000)) }
 
 // Says that this has the half-life of `a`, and the count, range and latest time of both together.
 internal spec fn FadingSummary.joins(self, a: FadingSummary, b: FadingSummary) -> Bool {

@@ -38,29 +38,41 @@ type Weighed {
   latest: F64,
   readings: List<Timed>,
   weights: List<Integer>,
-  recent: List<Timed>,  // Those that are up to 500 half-lives old.
+  recent: List<Timed>,      // Those that are up to 500 half-lives old.
+  remembered: List<Timed>,  // Those that are under 513.
 }
 
 fn weigh(half_life: F64, all: [Timed]) -> Weighed {
   latest = all.map(reading => reading.time).max() else panic("there's a reading")
   var readings = List<Timed>(), ages = List<(Int, F64)>(), recent = List<Timed>()
+  var remembered = List<Timed>()
   for reading in all {
     age = textbook.age(reading.time, latest, half_life) else continue
     readings.push(reading)
     ages.push(age)
     if age <= (500, 0.0) { recent.push(reading) }
+    if age.0 < 513 { remembered.push(reading) }
   }
 
-  Weighed { half_life, count: all.size, latest, readings, weights: textbook.weights(ages), recent }
+  Weighed {
+    half_life,
+    count: all.size,
+    latest,
+    readings,
+    weights: textbook.weights(ages),
+    recent,
+    remembered,
+  }
 }
 
 // One half of the readings.
-type Half { column: Column, has_recent_spread: Bool }
+type Half { column: Column, has_recent_spread: Bool, is_stuck: Bool }
 
 fn Weighed.half(self, pick: fn(Timed) -> F64) -> Half {
   Half {
     column: Column.weighted(@readings.map(reading => pick(reading)), @weights),
     has_recent_spread: @recent.any(reading => pick(reading) != pick(@recent[0])),
+    is_stuck: @remembered.all(reading => pick(reading) == pick(@remembered[0])),
   }
 }
 
@@ -120,15 +132,15 @@ fn check_half(summary: FadingSummary, stream: Weighed, half: Half) {
   }
 }
 
-// Checks the reason for a statistic that needs two different values. If only the distant past has
-// those, it may be undefined, but any number that it gives has to be the right one.
+// Checks the reason for a statistic that needs two different values. Between 500 and 513 half-lives
+// after those it may be undefined or not, but any number that it gives has to be the right one.
 fn is_defined(statistic: fn() -> F64 fails NoAnswer, stream: Weighed, half: Half) -> Bool {
   if stream.count < 2 {
     expect statistic() fails :too_few
     return false
   }
 
-  if half.column.is_constant() {
+  if half.is_stuck {
     expect statistic() fails :no_spread
     return false
   }

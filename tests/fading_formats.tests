@@ -93,23 +93,25 @@ test "8: a fading summary is never read as a plain one, nor the reverse" {
 test "pairs that were written by the first version can be carried on with" {
   text = `{"x":{"half_life":10,"count":2,"latest":5,"lowest":0,"highest":3,"anchor":0,`
     + `"offset":{"digits":"1329227995784915872903807060280344574","exponent":-120},`
-    + `"weight":{"digits":"704929597171888265604729564202795008","exponent":-118},`
-    + `"squares":{"digits":"704929597171888265604729564202795007","exponent":-117},`
-    + `"cubes":{"digits":"704929597171888265604729564202795005","exponent":-117}},`
-    + `"y":{"half_life":10,"count":2,"latest":5,"lowest":1,"highest":4,"anchor":4,`
-    + `"offset":{"digits":"-1329227995784915872903807060280344574","exponent":-120},`
+    + `"varied_at":-5,"weight":{"digits":"704929597171888265604729564202795008",`
+    + `"exponent":-118},"squares":{"digits":"704929597171888265604729564202795007",`
+    + `"exponent":-117},"cubes":{"digits":"704929597171888265604729564202795005",`
+    + `"exponent":-117}},"y":{"half_life":10,"count":2,"latest":5,"lowest":1,"highest":4,`
+    + `"anchor":4,"offset":{"digits":"-1329227995784915872903807060280344574",`
+    + `"exponent":-120},"varied_at":-5,`
     + `"weight":{"digits":"704929597171888265604729564202795008","exponent":-118},`
     + `"squares":{"digits":"704929597171888265604729564202795007","exponent":-117},`
     + `"cubes":{"digits":"-704929597171888265604729564202795005","exponent":-117}},`
     + `"products":{"digits":"-704929597171888265604729564202795007","exponent":-117}}`
-  hex = "8333a78badf8b28292b6b7e6623ecd66fb66b6c3870138748a3603f1060b23252cc684a685598802c719ce"
+  hex = "8333a78badf8b28292b6b7e6623ecd66fb66b6c3870138748b3603f1060b23252cab82c684a685598802c7"
+    + "19ce45e4e200000000000014408292b6b7e6621ecd66fb66b6c3871fffffffffffffffff3874e200000000"
+    + "000000008292b6b7e6621ecd66fb66b6c3871ffdffffffffffffff3874e200000000000014c0e200000000"
+    + "00002440e20000000000000840e200000000000000008292b6b7e6621effffffffffffff1ffeffffffffff"
+    + "ffff38778292b6b7e6621ece66fb66b6c387003875028b3603f1060b23252cab82c684a685598802c719ce"
     + "45e4e200000000000014408292b6b7e6621ecd66fb66b6c3871fffffffffffffffff3874e2000000000000"
-    + "00008292b6b7e6621ecd66fb66b6c3871ffdffffffffffffff3874e20000000000002440e2000000000000"
-    + "0840e200000000000000008292b6b7e6621effffffffffffff1ffeffffffffffffff38778292b6b7e6621e"
-    + "ce66fb66b6c387003875028a3603f1060b23252cc684a685598802c719ce45e4e200000000000014408292"
-    + "b6b7e6621ecd66fb66b6c3871fffffffffffffffff3874e2000000000000f03f8292b6b7e6623ecd66fb66"
-    + "b6c387033874e20000000000002440e20000000000001040e200000000000010408292b6b7e6623effffff"
-    + "ffffffff0238778292b6b7e6621ece66fb66b6c38700387502"
+    + "f03f8292b6b7e6623ecd66fb66b6c387033874e200000000000014c0e20000000000002440e20000000000"
+    + "001040e200000000000010408292b6b7e6623effffffffffffff0238778292b6b7e6621ece66fb66b6c387"
+    + "00387502"
 
   var pairs = json.decode<FadingPairSummary>(text)
   expect bytes.try_decode<FadingPairSummary>(codec.from_hex(hex) else panic("it's hex")) == pairs

@@ -18,6 +18,7 @@ data Fields is Json, Bytes {
   highest: F64,
   anchor: F64,
   offset: Sum,
+  varied_at: F64?,
   weight: Sum,
   squares: Sum,
   cubes: Sum,
@@ -50,6 +51,7 @@ fn is_read(fields: Fields) -> Bool {
     highest: 0.0,
     anchor: 0.0,
     offset: zero,
+    varied_at: none,
     squares: zero,
     cubes: zero,
   }
@@ -83,6 +85,7 @@ fn with_one_replaced(fields: Fields, value: F64) -> List<Fields> {
     Fields { ..fields, lowest: value },
     Fields { ..fields, highest: value },
     Fields { ..fields, anchor: value },
+    Fields { ..fields, varied_at: value },
   ]
 }
 
@@ -171,7 +174,14 @@ test "equal values have no spread or skew, and one value has no range" {
       Fields { ..equal, cubes: faint },
     )
   )
-  expect is_read(Fields { ..equal, highest: 2.0 }) == (equal.count > 1)
+  expect is_read(Fields { ..equal, highest: 2.0, varied_at: 0.0 }) == (equal.count > 1)
+}
+
+test "the values last varied no later than the latest time, and only if they have a range" {
+  expect is_read(Fields { ..four(), varied_at: each(0.0, -1e300) })
+  expect not is_read(Fields { ..four(), varied_at: 5e-324 })
+  expect not is_read(Fields { ..four(), varied_at: none })
+  expect not is_read(Fields { ..fields_of([1.0, 1.0]), varied_at: 0.0 })
 }
 
 test "the halves of a pair must have the same half-life, count, latest time and weight" {

@@ -90,3 +90,19 @@ test "a value or a time that isn't finite is refused, and changes nothing" {
   expect summary.add(1.0, bad) fails :not_finite
   expect summary == before
 }
+
+// The exact skewness is 0, but its rounding is relative to a size that doubles every two
+// half-lives.
+test "a sensor that's been stuck for over 500 half-lives has no made-up skewness" {
+  var summary = FadingSummary(1.0)
+  for step in 0..10 {
+    summary.add_all([19.0, 21.0], value => value, _ => 0.3 * F64(step))
+  }
+
+  for _ in 0..each(1, 3) { summary.add(20.0, each(520.0, 3000.0)) }
+  expect summary.skewness() fails :no_spread
+
+  // A late reading that's 500 half-lives old brings the spread back.
+  summary.add(22.0, summary.latest_time() - 500.0)
+  expect summary.skewness() > 1e70
+}

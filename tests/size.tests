@@ -28,8 +28,8 @@ test "a written summary is short, however many measurements it stands for" (scat
 test "so is a written fading summary" (history: History) {
   var pairs = fade_pairs(history.half_life(), history.readings())
   for _ in 0..57 {
-    expect bytes.encode(pairs.x).size <= 220 and json.encode(pairs.x).size <= 550
-    expect bytes.encode(pairs).size <= 500 and json.encode(pairs).size <= 1200
+    expect bytes.encode(pairs.x).size <= 220 and json.encode(pairs.x).size <= 600
+    expect bytes.encode(pairs).size <= 500 and json.encode(pairs).size <= 1300
     pairs = merged_fading_pairs(pairs, pairs)
   }
 }

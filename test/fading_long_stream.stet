@@ -82,7 +82,7 @@ fn main() {
   length = if Env.args() is [given] {
     given.to_int() else panic("give a length")
   } else {
-    2_000_000
+    1_000_000
   }
 
   for half_life in [0.7, F64(length) / 7.0, 1e18] { run_turns(half_life, length) }

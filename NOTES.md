@@ -1,7 +1,7 @@
 # Notes
 
 ## Open questions
-None.
+- Should a fading summary guard against a time that's far in the future? One bad timestamp makes every other measurement count for nothing, including those that arrive later, until their times catch up. The ticket accepts any finite time, so we do too, and README.md warns of it.
 
 ## Rules that must always hold
 1. I get the answers that the textbook two-pass formulas give, up to rounding, even if my values are huge, tiny, or large and close together, and however long the stream.

@@ -1,5 +1,5 @@
 # runstats
-A small summary that stands in for a whole stream of measurements. `Summary` gives their mean, variance and skewness, and `PairSummary` gives the covariance and least-squares line of pairs. An update takes constant time, a summary never grows, and two summaries can be merged.
+A small summary that stands in for a whole stream of measurements. `Summary` gives their mean, variance and skewness, and `PairSummary` gives the covariance and least-squares line of pairs. An update takes constant time, a summary never grows, and two summaries can be merged. To watch for drift, use a [fading summary](#fading-summaries), in which old measurements count for less.
 
 Add it to your project with `stet add PATH/TO/runstats local/runstats`. Then:
 
@@ -58,7 +58,7 @@ A statistic with no value fails with a `NoAnswer`: `:too_few`, `:no_spread` if t
 A summary that can't take something in fails with a `Refusal`, and stays as it was: `:not_finite` for a NaN or an infinity, `:not_finite_at(index)` for one in a batch, or `:too_many` if the count would pass 2^63 - 1.
 
 ## Reading a summary
-Both types can be written as JSON or bytes. A written summary has its count, n, and its lowest and highest values. Reading refuses one that holds a NaN or an infinity, or that breaks a limit below.
+Both plain types can be written as JSON or bytes. A written summary has its count, n, and its lowest and highest values. Reading refuses one that holds a NaN or an infinity, or that breaks a limit below.
 
 | Statistic | What's read | How far that is past the possible |
 |-|-|-|
@@ -80,7 +80,71 @@ As with the two-pass formulas, rounding is relative to the data. A statistic tha
 
 The error doesn't grow with the stream. Allow 1e-13 of the statistic's natural size, which is what the statistic would be if nothing in it canceled. For a covariance that's the product of the two standard deviations, and for a skewness it's the mean of |deviation|³ over the standard deviation cubed.
 
+## Fading summaries
+A plain summary never forgets, so a long steady past hides what's happening now. In a `FadingSummary` or a `FadingPairSummary`, each measurement comes with a time. Its age is the summary's latest time less its own, and its weight is 2^(-age / half-life).
+
+```stet
+import local/runstats { FadingPairSummary }
+
+fn main() {
+  // The times are in hours, so this is a half-life of one hour.
+  var sensor = FadingPairSummary(1.0)
+
+  // After a steady month, the temperature rises by 0.083 degrees an hour for six hours.
+  for minute in 0..=43_200 {
+    hour = F64(minute) / 60.0
+    celsius = 20.0 + max(hour - 714.0, 0.0) / 12.0
+    sensor.add(hour, celsius, time: hour)
+  }
+
+  Console.print(sensor.slope().to_fixed(3))  // 0.077, where a PairSummary gives 0.00002
+}
+```
+
+**Choosing a half-life.** A short one shows a change sooner, and a long one averages out more noise. With evenly spaced readings, the mean shows half of a sudden step after one half-life. The slope shows half of a new drift after about 2.5, and nine tenths after 6. So start with a sixth of the time in which you need to see a drift in full. Then look at `total_weight()`, which settles at about 1.44 times the number of readings in a half-life. If that's only a few, the answers will be noisy.
+
+| `FadingSummary` | `FadingPairSummary` |
+|-|-|
+| `FadingSummary(half_life)` | `FadingPairSummary(half_life)` |
+| `FadingSummary.of(half_life, records, pick, pick_time)` | `FadingPairSummary.of(half_life, records, pick_x, pick_y, pick_time)` |
+| `add(value, time)` | `add(x, y, time)` |
+| `add_all(records, pick, pick_time)` | `add_all(records, pick_x, pick_y, pick_time)` |
+| `merge(other)` | `merge(other)` |
+| `half_life`, `count` | `half_life()`, `count()` |
+| `total_weight()`, `latest_time()` | `total_weight()`, `latest_time()` |
+| `mean()`, `variance()`, `standard_deviation()`, `skewness()` | The same on `x` and `y`, and `covariance()`, `slope()`, `intercept()` |
+
+The statistics are the population formulas, with weighted averages. There are no sample forms. They fail with a `NoAnswer` for the same reasons as a plain summary's, going by the count, in which each measurement counts once. An empty summary's total weight is 0, and its latest time is `:too_few`.
+
+A time is any finite number, in the half-life's unit. Times may repeat, and arrive in any order. One that isn't finite gets the same `Refusal` as such a value. The summary has no clock, so nothing fades until a later time arrives. **Check times that you don't trust:** one that's far in the future makes all the others old, including those that arrive after it.
+
+A `HalfLifeRefusal` is `:invalid_half_life` for one that isn't finite and above zero, or `:different_half_lives` for a merge of summaries whose half-lives aren't exactly equal, even if one is empty. After a merge, ages run from the later of the two latest times.
+
+### The distant past, and rounding
+A measurement that's up to 500 half-lives old always has its full weight. An older one may count for less, or for nothing. So if the values (for a line, the x values) have all been equal for over 500 half-lives, skewness and the line may be `:no_spread`, and by 513 they always are.
+
+Allow the same rounding as for a plain summary: 1e-13 of the statistic's natural size, with weighted averages, and 1e-13 of the total weight. That doesn't grow with the stream, or with the size of the times. A wild reading adds to the natural size only by its weight, so its rounding fades with it. While a sensor is stuck on one value, the natural size of its skewness doubles every two half-lives, and so does the rounding.
+
+Each weight is worked out once, and from then on only halved. The sums keep 120 binary digits, and each has its own exponent. That takes longer than a plain update: up to about a microsecond for a pair.
+
+### Reading a fading summary
+Both types can be written as JSON or bytes. A fading summary is never read as a plain one, nor the reverse. Reading refuses an invalid half-life, a NaN or an infinity, and anything outside these limits. The range is that of all the measurements, however old.
+
+| What | What's read |
+|-|-|
+| Total weight | From 1 to the count, give or take 1e-13 of each |
+| Mean, and the `anchor` that it's measured from | Anywhere in the range |
+| `varied_at`, when a value last differed from the anchor | No later than the latest time, and left out just if the values are all equal |
+| Variance | From 0 to range² / 2, which is twice the most |
+| Third moment | Up to 2 × range × variance in size, which is at least twice the most |
+| Correlation | Up to 1 + 1e-13 in size |
+| Each sum, which is `digits` × 2^`exponent` | Exactly 120 binary digits, and an exponent from -10,000 to 10,000, or else both 0 |
+| The halves of a pair | The same half-life, count, latest time and total weight |
+
+For the third moment and the correlation, 2^-4000 is first added to each sum of squares, as it may have faded to 0. If the values are all equal, as they must be for a count of 1, the mean must be that value, and the variance, third moment and covariance must be 0. An empty summary must be all zeros, apart from its half-life. As with a plain summary, one that's within the limits is read even if it was made up, and may then lead to one that isn't.
+
 ## What's proved
+### Plain summaries
 - A variance or a standard deviation is never negative.
 - Up to 10^13 measurements, a summary never holds a NaN or an infinity, whether it was added to, merged or read. So it has a mean unless it's empty, and a variance or a standard deviation can be `:too_large` only if a value is beyond ±1e140.
 - A mean is between the lowest and highest values, as it's clamped to them.
@@ -104,3 +168,24 @@ Batches are proved for records that are F64s or pairs of them, with picking func
 - A written `Summary` is at most 110 bytes, or 300 as JSON, and a `PairSummary` at most 250, or 700.
 
 Constant time isn't proved, but `add` and `merge` have no loops.
+
+### Fading summaries
+- A half-life is refused exactly when it isn't finite and above zero, and a merge exactly when the half-lives differ or the count would overflow. Each gives the right reason.
+- `add` and `add_all` refuse exactly the values and times that aren't finite, and whatever would overflow the count. `add` gives the right reason, and a batch that has room names its first bad record. No refusal changes anything.
+- After `add` or `merge`, the count is the sum of the two, the latest time is the later one, and the half-life is as it was.
+- Merging gives the same summary, bit for bit, in either order. Merging with an empty one changes nothing, on either side.
+- A summary never holds a NaN or an infinity, at any count. It has a mean unless it's empty, and that's between the lowest and highest values, as it's clamped to them.
+- A variance or a standard deviation is never negative.
+- A statistic is `:too_few` exactly when there are fewer measurements than its population form needs.
+- Given two measurements, skewness is `:no_spread` if the summary's lowest and highest values are equal, and so is the line if those of x are. `add` and `merge` keep those values exact. Only skewness and the line are ever `:no_spread`.
+- `add`, `add_all` and `merge` never allocate, and never panic.
+
+Batches are proved for records that are tuples of F64s, as above. That a summary never grows is checked by the compiler. That the other statistics are never a NaN or an infinity is checked on every call.
+
+**Only tested:**
+- The weights, the total weight and the statistics match the weighted two-pass formulas, in any order, and however a stream is cut and merged. The tests work those out in exact arithmetic, apart from rounding each weight once. They use the same awkward values as for plain summaries, with half-lives and times of every size, silences and wild readings. A script runs streams of a million pairs. Run by hand on 100 million, test/fading_long_stream.stet found at most 5e-16.
+- Skewness and the line are never `:no_spread` if two values that are up to 500 half-lives old differ, and always are after 513 without that. A statistic is `:too_large` only when it or its rounding overflows.
+- A summary of real measurements reads back exactly, one that's outside the limits is refused, and neither kind is read as the other.
+- A written `FadingSummary` is at most 220 bytes, or 600 as JSON, and a `FadingPairSummary` at most 500, or 1,300.
+
+Constant time isn't proved. Only the remainder of a time over the half-life takes a varying number of steps, which an F64's range limits.

@@ -1,7 +1,7 @@
 // A retailer combines its shops' sales, and a factory watches a sensor for drift.
 
 import json
-import runstats { PairSummary, Summary }
+import runstats { FadingPairSummary, PairSummary, Summary }
 
 data Sale { item: Text, cents: Int }
 data Reading { hour: Int, celsius: F64 }
@@ -44,7 +44,23 @@ fn watch_sensor() {
   }
 }
 
+// After a steady month, the sensor rises by 0.083 degrees an hour for six hours.
+fn watch_for_a_month() {
+  var recent = FadingPairSummary(1.0), all_time = PairSummary()
+  for minute in 0..=43_200 {
+    hour = F64(minute) / 60.0
+    celsius = 20.0 + max(hour - 714.0, 0.0) / 12.0
+    recent.add(hour, celsius, time: hour)
+    all_time.add(hour, celsius)
+  }
+
+  Console.print("Drift after a month, in degrees an hour")
+  Console.print("  over all time                {all_time.slope().to_fixed(5)}")
+  Console.print("  with a half-life of an hour  {recent.slope().to_fixed(5)}")
+}
+
 fn main() {
   combine_shops()
   watch_sensor()
+  watch_for_a_month()
 }

@@ -184,7 +184,8 @@ Batches are proved for records that are tuples of F64s, as above. That a summary
 
 **Only tested:**
 - The weights, the total weight and the statistics match the weighted two-pass formulas, in any order, and however a stream is cut and merged. The tests work those out in exact arithmetic, apart from rounding each weight once. They use the same awkward values as for plain summaries, with half-lives and times of every size, silences and wild readings. A script runs streams of a million pairs. Run by hand on 100 million, test/fading_long_stream.stet found at most 5e-16.
-- Skewness and the line are never `:no_spread` if two values that are up to 500 half-lives old differ, and always are after 513 without that. A statistic is `:too_large` only when it or its rounding overflows.
+- Skewness and the line are never `:no_spread` if two values that are up to 500 half-lives old differ, and always are if none that are under 513 do.
+- A statistic is `:too_large` only when it or its rounding overflows.
 - A summary of real measurements reads back exactly, one that's outside the limits is refused, and neither kind is read as the other.
 - A written `FadingSummary` is at most 220 bytes, or 600 as JSON, and a `FadingPairSummary` at most 500, or 1,300.
 

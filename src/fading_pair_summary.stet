@@ -76,9 +76,6 @@ pub fn FadingPairSummary.add_all<T: Any, E>(
   var draft = self
   for index, record in records {
     invariant draft.x.count == @x.count + index
-    invariant records[..index].all(
-      seen => pick_x(seen).is_finite() and pick_y(seen).is_finite() and pick_time(seen).is_finite()
-    )
 
     x = pick_x(record)
     y = pick_y(record)

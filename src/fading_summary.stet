@@ -92,8 +92,6 @@ pub fn FadingSummary.add_all<T: Any, E>(
   var draft = self
   for index, record in records {
     invariant draft.count == @count + index
-    invariant records[..index].all(seen => pick_time(seen) <= draft.latest)
-    invariant records[..index].all(seen => pick(seen).is_finite() and pick_time(seen).is_finite())
 
     value = pick(record)
     time = pick_time(record)

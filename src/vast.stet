@@ -180,10 +180,10 @@ fn long_division(top: i128, bottom: i128) -> Unrounded {
 
   (high, low) = halves(bottom)
   first = top / high
-  prove 1 << 59 <= first <= 1 << 61
+  prove 1 << 59 <= first <= 1 << 61  // The quotient is from 1/2 to 2.
   remainder = (top - first * high) * (1 << half) - first * low
   second = remainder / high
-  prove -(1 << 62) <= second <= 1 << 62
+  prove -(1 << 62) <= second <= 1 << 62  // So this is too small to change its sign.
   first * (1 << half) + second
 }
 

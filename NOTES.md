@@ -1,7 +1,7 @@
 # Notes
 
 ## Open questions
-- Should a fading summary guard against a time that's far in the future? One bad timestamp makes every other measurement count for nothing, including those that arrive later, until their times catch up. The ticket accepts any finite time, so we do too, and README.md warns of it.
+None.
 
 ## Rules that must always hold
 1. I get the answers that the textbook two-pass formulas give, up to rounding, even if my values are huge, tiny, or large and close together, and however long the stream.
@@ -17,12 +17,15 @@
 11. A half-life is finite and above zero. Fading summaries with different half-lives are never merged, even if one is empty.
 12. A fading summary is never read as a plain one, nor the reverse.
 13. Summaries that I've already written, as JSON or bytes, stay readable.
+14. Asking for the line's height never changes my summary. In a fading one, the x that I ask about isn't a time, and fades nothing.
+15. The line has a height at every finite x if the slope is defined, and otherwise at none, for the slope's reason. An x that isn't finite is refused, whether or not there's a line.
 
 Rules 1 to 8 hold of fading summaries too, with weighted averages in the formulas. There, rule 3 is about an empty summary with the same half-life, and rule 6 covers times as well as values.
 
 ## Other rules
 - A statistic that's too small for an F64, such as the variance of values near 1e-200, rounds to 0 and isn't reported as a failure.
 - Values are equal only if they're exactly equal, and 0 equals -0. Values that differ in their last digit have a skewness and a line.
+- A height is only too large if it doesn't fit itself. It may fit when the slope or the intercept doesn't.
 - If there are too few measurements and they're also all equal, the reason given is `:too_few`.
 - A failure of the caller's own picking function passes through, and none of that batch is taken in.
 - A written summary includes its stream's lowest and highest values as they are. Its other numbers are scaled, and are only meant for this package to read.

@@ -7,6 +7,7 @@ import ./summary {
   Count, Form, Summary, between_groups, combine, cubes_add, cubes_limit, is_bounded_sum,
   is_no_larger, proved_count, ratio_is_a_fraction, shrinks,
 }
+import ./vast { Vast }
 import ./wide { Wide }
 
 pub type PairSummary {
@@ -165,6 +166,22 @@ pub fn PairSummary.intercept(self) -> F64 fails NoAnswer {
   claim if succeeds { result.is_finite() }
 
   in_range((@y.center.head - @slope_in_units() * @x.center.head) * @y.unit())
+}
+
+// The height of the least-squares line at any finite x. It's defined whenever the slope is.
+pub fn PairSummary.height_at(self, x: F64) -> F64 fails Refusal | NoAnswer {
+  claim if x.is_finite() { never (fails Refusal) } else { fails Refusal.not_finite }
+  claim (fails NoAnswer.too_few) == (x.is_finite() and @x.count < 2)
+  claim (fails NoAnswer.no_spread)
+    == (x.is_finite() and @x.count >= 2 and @x.ends()[0] == @x.ends()[1])
+  claim if succeeds { result.is_finite() }
+
+  if not x.is_finite() { fail Refusal.not_finite }
+
+  // This starts from the means, since a climb from the intercept can cancel every digit. It's in
+  // Vasts, since the slope or the climb may overflow an F64 when the height doesn't.
+  slope = Vast(@slope_in_units()).times(Vast(@y.unit())).times(Vast(1.0 / @x.unit()))
+  in_range(@y.vast_mean().plus(slope.times(@x.deviation_of(x))).to_float())
 }
 
 fn PairSummary.slope_in_units(self) -> F64 fails NoAnswer {

@@ -1,8 +1,8 @@
 // What a summary says when it can't do as it's asked.
 
-// Why a summary didn't take something in. It's then left as it was.
+// Why a summary didn't take something in, or the x of a height. It's then left as it was.
 pub type Refusal =
-  | not_finite          // The measurement, or its time, is a NaN or an infinity.
+  | not_finite          // The measurement, its time or that x is a NaN or an infinity.
   | not_finite_at(Int)  // The record at this index of a batch gave one.
   | too_many            // The count wouldn't fit in an Int.
 

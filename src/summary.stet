@@ -9,6 +9,7 @@ part summary_lemmas
 import bytes { Bytes }
 import json { Json }
 import ./problems { NoAnswer, Refusal, in_range }
+import ./vast { Vast }
 import ./wide { Wide }
 
 pub type Count = Int where it >= 0
@@ -317,6 +318,18 @@ internal fn Summary.gap_to(self, other: Summary, unit: F64) -> F64 {
 
   proof means_are_close(@center_in(unit), other.center_in(unit), @count, other.count)
   other.center_in(unit).minus(@center_in(unit))
+}
+
+// Returns the mean with all of its digits, and not in the summary's unit.
+internal fn Summary.vast_mean(self) -> Vast {
+  Vast(@center.head).plus(Vast(@center.tail)).times(Vast(@unit()))
+}
+
+// Returns how far a finite value is above the mean, which may not fit in an F64 in any one unit.
+// The head goes first, since it subtracts exactly when the value is close.
+internal fn Summary.deviation_of(self, value: F64) -> Vast {
+  unit = Vast(@unit())
+  Vast(value).minus(Vast(@center.head).times(unit)).minus(Vast(@center.tail).times(unit))
 }
 
 // Returns the mean in a unit that's at least as large as the summary's own.

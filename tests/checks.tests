@@ -1,6 +1,6 @@
 // Compares what a summary reports with the textbook's answers.
 
-import runstats { Form, NoAnswer, PairSummary, Summary }
+import runstats { Form, NoAnswer, PairSummary, Refusal, Summary }
 import ./streams { Point }
 import ./textbook { Column }
 
@@ -115,6 +115,20 @@ pub fn intercept_error(x: Column, y: Column) -> F64 {
   tolerance * y.mean().abs()
     + tolerance * y.standard_deviation(:population)
     + textbook.climb_bound(x, y, parts)
+}
+
+// Checks the height at a finite x, for columns that have a line.
+pub fn check_height(
+  height_at: fn(F64) -> F64 fails Refusal | NoAnswer,
+  x: Column,
+  y: Column,
+  at: F64,
+) {
+  check_close(
+    () => height_at(at) catch Refusal(reason) { panic("{at} was refused: {reason}") },
+    textbook.height(x, y, at),
+    textbook.height_bound(x, y, at, parts),
+  )
 }
 
 // Checks a stream in which each point came a given number of times.

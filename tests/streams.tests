@@ -36,6 +36,14 @@ pub fn stream(shape: Shape, length: Size, seed: u64) -> List<F64> {
   })
 }
 
+// Returns x values at which to ask for a line's height: measured ones, the next F64 toward 0 from
+// each of those, and others of any size.
+pub fn places_to_ask(xs: [F64], seed: u64) -> List<F64> {
+  var places: List<F64> = [0.0, F64.max_value(), -F64.max_value()]
+  for x in xs.last_items(2) { places.extend([x, x.nextafter(0.0)]) }
+  places + stream(:any_magnitude, 2, seed)
+}
+
 pub data Point { x: F64, y: F64 }
 
 // Two streams with the same seed draw on the same numbers, and so tend to be correlated.

@@ -117,6 +117,22 @@ pub fn climb_bound(x: Column, y: Column, parts: Int) -> F64 {
   quotient(top, root(x.power_sum(2)).mul(x.denominator()).mul_int(parts))
 }
 
+// This is mean(y) + slope * (at - mean(x)), over a common denominator.
+pub fn height(x: Column, y: Column, at: F64) -> F64 {
+  top = y.total.mul(x.power_sum(2)).add(product_sum(x, y).mul(x.deviation_of(at)))
+  quotient(top, x.power_sum(2).mul(x.denominator()))
+}
+
+// The standard deviation of y, and how far the steepest possible line climbs between the mean of x
+// and `at`. It leaves out the size of the means, so large and close values get no more room.
+pub fn height_bound(x: Column, y: Column, at: F64, parts: Int) -> F64 {
+  distance = mean_root(x.power_sum(2), x.count).add(x.deviation_of(at).abs())
+  top = root(y.power_sum(2)).mul(distance)
+  quotient(top, root(x.power_sum(2)).mul(x.denominator()).mul_int(parts))
+}
+
+fn Column.deviation_of(self, value: F64) -> Integer { to_whole(value).mul(@count).sub(@total) }
+
 fn product_sum(x: Column, y: Column) -> Integer {
   add_up(List.filled_by(x.times.size, i => x.deviations[i].mul(y.deviations[i])), x.times)
 }

@@ -143,6 +143,18 @@ pub fn FadingPairSummary.intercept(self) -> F64 fails NoAnswer {
   in_range(@y.center().minus(@x.over_squares(@products).times(@x.center())).to_float())
 }
 
+// The height of that line at any finite x, which isn't a time, so nothing fades. It's defined
+// whenever the slope is.
+pub fn FadingPairSummary.height_at(self, x: F64) -> F64 fails Refusal | NoAnswer {
+  claim if x.is_finite() { never (fails Refusal) } else { fails Refusal.not_finite }
+  claim (fails NoAnswer.too_few) == (x.is_finite() and @x.count < 2)
+  claim if x.is_finite() and @x.count >= 2 and @x.lowest == @x.highest { fails NoAnswer.no_spread }
+  claim if succeeds { result.is_finite() }
+
+  if not x.is_finite() { fail Refusal.not_finite }
+  in_range(@y.center().plus(@x.over_squares(@products).times(@x.deviation_of(x))).to_float())
+}
+
 fn FadingPairSummary.take_in(edit self, other: FadingPairSummary) fails Refusal {
   require other.half_life() == @half_life()
 

@@ -168,6 +168,12 @@ pub fn FadingSummary.skewness(self) -> F64 fails NoAnswer {
 
 internal fn FadingSummary.center(self) -> Vast { Vast(@anchor).plus(@offset) }
 
+// Returns how far a finite value is above the mean. The anchor goes first, since it subtracts
+// exactly when the value is close.
+internal fn FadingSummary.deviation_of(self, value: F64) -> Vast {
+  Vast(value).minus(Vast(@anchor)).minus(@offset)
+}
+
 // Turns a weighted sum into a weighted average.
 internal fn FadingSummary.average(self, sum: Vast) -> Vast fails NoAnswer {
   if @count == 0 { fail :too_few }

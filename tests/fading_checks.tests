@@ -2,7 +2,7 @@
 
 import big { Integer }
 import runstats { FadingPairSummary, FadingSummary, NoAnswer }
-import ./checks { check_close, intercept_error, parts, saturated, tolerance }
+import ./checks { check_close, check_height, intercept_error, parts, saturated, tolerance }
 import ./streams { Timed }
 import ./textbook { Column }
 
@@ -109,6 +109,33 @@ pub fn check_fading_pairs(pairs: FadingPairSummary, half_life: F64, readings: [T
   if has_line {
     check_close(() => pairs.slope(), textbook.slope(x, y), textbook.slope_bound(x, y, parts))
     check_close(() => pairs.intercept(), textbook.intercept(x, y), intercept_error(x, y))
+  }
+}
+
+// Checks the line's height at each of some finite x values.
+pub fn check_fading_heights(
+  pairs: FadingPairSummary,
+  half_life: F64,
+  readings: [Timed],
+  places: [F64],
+) {
+  if readings.is_empty() {
+    for place in places { expect pairs.height_at(place) fails NoAnswer.too_few }
+    return
+  }
+
+  stream = weigh(half_life, readings)
+  x_half = stream.half(reading => reading.x)
+  y = stream.half(reading => reading.y).column
+  has_line = is_defined(() => pairs.slope(), stream, x_half)
+  for place in places {
+    if has_line {
+      check_height(at => pairs.height_at(at), x_half.column, y, place)
+    } else if stream.count < 2 {
+      expect pairs.height_at(place) fails NoAnswer.too_few
+    } else {
+      expect pairs.height_at(place) fails NoAnswer.no_spread
+    }
   }
 }
 

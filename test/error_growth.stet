@@ -20,6 +20,7 @@ fn worst_error(pairs: PairSummary, x: F64, y: F64) -> F64 {
     pairs.covariance(:population) / (x * y / 4.0) - 1.0,
     pairs.slope() / (y / x) - 1.0,
     pairs.intercept() / y,
+    pairs.height_at(x) / y - 1.0,
   ] {
     worst = max(worst, error.abs())
   }

@@ -38,6 +38,7 @@ fn check_turns(name: Str, pairs: FadingPairSummary) {
     pairs.covariance() / (0.125 * 3.3 * spread) - 1.0,
     pairs.slope() / (3.3 / 0.125) - 1.0,
     pairs.intercept() / (-1e15 * 3.3 / 0.125) - 1.0,
+    pairs.height_at(1e15 + 0.125) / 3.3 - 1.0,
   ])
 }
 
@@ -74,6 +75,7 @@ fn run_ramp(half_life: F64, length: Int) {
     pairs.covariance() / (-3.0 * variance) - 1.0,
     pairs.slope() / -3.0 - 1.0,
     pairs.intercept() / (3.0 * start) - 1.0,
+    pairs.height_at(start + F64(length)) / (-3.0 * F64(length)) - 1.0,
   ])
 }
 

@@ -22,6 +22,7 @@ fn check_all(pairs: PairSummary) {
   check("covariance", pairs.covariance(:sample), -3.0 * variance, 3.0 * variance)
   check("slope", pairs.slope(), -3.0, 3.0)
   check("intercept", pairs.intercept(), 3.0 * start, 3.0 * start)
+  check("height", pairs.height_at(start + n), -3.0 * n, 3.0 * n)
 }
 
 fn main() {

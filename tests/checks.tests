@@ -140,6 +140,9 @@ pub fn check_long_pairs(pairs: PairSummary, points: [Point], times: [Int]) {
   check_long_summary(pairs.y, y)
   for form in Form.all { check_covariance(pairs, x, y, form) }
   check_line(pairs, x, y)
+  if not x.is_constant() {
+    for point in points { check_height(at => pairs.height_at(at), x, y, point.x) }
+  }
 }
 
 fn check_long_summary(summary: Summary, column: Column) {

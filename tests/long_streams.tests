@@ -59,3 +59,16 @@ test "a long stream is as accurate as a short one, whether it's added or merged"
   check_long_pairs(pairs, drawn[..3] + repeated, [1, 1, 1] + List.filled(cycle.length, rounds))
   expect json.decode<PairSummary>(json.encode(pairs)) == pairs
 }
+
+// Only a height can show the rounding in the tail of a mean, which adds up slowly.
+test "a height stays accurate in a long stream whose x values are adjacent F64s" {
+  (low, step) = (1e15, 0.125)
+  var pairs = PairSummary()
+  for i in 0..1_000_000 {
+    y = if i % 7 < 3 { 1.0 } else { 0.0 }
+    pairs.add(low + step * y, y)
+  }
+
+  expect pairs.height_at(low).is_near(0.0, 1e-13)
+  expect pairs.height_at(low + step).is_near(1.0, 1e-13)
+}

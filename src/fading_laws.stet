@@ -59,6 +59,24 @@ pub fn add_fading_pair_batch(edit pairs: FadingPairSummary, readings: [(F64, F64
   pairs.add_all(readings, r => r.0, r => r.1, r => r.2)
 }
 
+// Returns why the slope is undefined, if it is, and the same for the height. They always agree.
+pub fn why_fading_undefined(pairs: FadingPairSummary, x: F64) -> (NoAnswer?, NoAnswer?) {
+  require x.is_finite()
+
+  claim succeeds and result.0 == result.1
+
+  var for_slope: NoAnswer? = none, for_height: NoAnswer? = none
+  _ = pairs.slope() catch reason {
+    if reason != :too_large { for_slope = reason }
+  }
+
+  _ = pairs.height_at(x) catch NoAnswer(reason) {
+    if reason != :too_large { for_height = reason }
+  }
+
+  (for_slope, for_height)
+}
+
 // Rounding never makes up a skewness for a stuck sensor, whatever the times of its readings.
 pub fn skewness_when_stuck(half_life: F64, value: F64, times: [F64]) -> F64 {
   require 0.0 < half_life < F64.infinity(), value.is_finite()

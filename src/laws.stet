@@ -87,6 +87,24 @@ pub fn line_through(points: [(F64, F64)], wants_slope: Bool) -> F64 {
   if wants_slope { pairs.slope() } else { pairs.intercept() }
 }
 
+// Returns why the slope is undefined, if it is, and the same for the height. They always agree.
+pub fn why_undefined(pairs: PairSummary, x: F64) -> (NoAnswer?, NoAnswer?) {
+  require x.is_finite()
+
+  claim succeeds and result.0 == result.1
+
+  var for_slope: NoAnswer? = none, for_height: NoAnswer? = none
+  _ = pairs.slope() catch reason {
+    if reason != :too_large { for_slope = reason }
+  }
+
+  _ = pairs.height_at(x) catch NoAnswer(reason) {
+    if reason != :too_large { for_height = reason }
+  }
+
+  (for_slope, for_height)
+}
+
 // `add`, `add_all` and `merge` each claim that the new range is that of the old ends and whatever
 // came in. So after any mix of them, the range is that of all the measurements.
 pub proof fn ends_stand_for_values(part: Summary, values: [F64], whole: Summary, others: [F64]) {

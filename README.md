@@ -24,6 +24,7 @@ fn main() {
   var demand = PairSummary.of(north, sale => sale.price, sale => F64(sale.units))
   demand.add(6.0, 2.0)  // A stream can also be fed one measurement at a time.
   Console.print("{demand.slope()} {demand.intercept()}")  // -2 14
+  Console.print("{demand.height_at(5.0)}")  // 4, the demand that the line predicts at a new price
 
   // A statistic that's undefined fails, and says why.
   skewness = "{Summary().skewness(:sample)}" catch reason { "{reason}" }
@@ -52,10 +53,13 @@ A `form` is `:population` or `:sample`. There's no default, since other librarie
 | `variance(form)`, `standard_deviation(form)`, `covariance(form)` | 1, or 2 for a sample | Divides by n, or by n - 1 for a sample. |
 | `skewness(form)` | 2, or 3 for a sample, not all equal | Fisher-Pearson g1, or the adjusted G1 for a sample. |
 | `slope()`, `intercept()` | 2, with different x values | The line is y = slope * x + intercept. |
+| `height_at(x)` | 2, with different x values | The line's y at any finite x, inside or outside the measured range. |
 
 A statistic with no value fails with a `NoAnswer`: `:too_few`, `:no_spread` if the values (for a line, the x values) are all equal, or `:too_large` if it doesn't fit in an F64.
 
 A summary that can't take something in fails with a `Refusal`, and stays as it was: `:not_finite` for a NaN or an infinity, `:not_finite_at(index)` for one in a batch, or `:too_many` if the count would pass 2^63 - 1.
+
+`height_at` can fail in both ways: with the `Refusal` `:not_finite` if x is a NaN or an infinity, whether or not there's a line, and otherwise with a `NoAnswer`. A height may fit in an F64 when the slope or the intercept doesn't.
 
 ## Reading a summary
 Both plain types can be written as JSON or bytes. A written summary has its count, n, and its lowest and highest values. Reading refuses one that holds a NaN or an infinity, or that breaks a limit below.
@@ -78,7 +82,11 @@ Every finite F64 is accepted. The updates are Welford's and Chan's, with two add
 
 As with the two-pass formulas, rounding is relative to the data. A statistic that's exactly 0, such as the skewness of symmetric values, may come out as 1e-16. If the rounding itself doesn't fit in an F64, the statistic may be `:too_large`, whatever its exact value. That can happen to the covariance of unrelated x and y values near 1e200.
 
-The error doesn't grow with the stream. Allow 1e-13 of the statistic's natural size, which is what the statistic would be if nothing in it canceled. For a covariance that's the product of the two standard deviations, and for a skewness it's the mean of |deviation|³ over the standard deviation cubed.
+With one exception below, the error doesn't grow with the stream. Allow 1e-13 of the statistic's natural size, which is what the statistic would be if nothing in it canceled. For a covariance that's the product of the two standard deviations, and for a skewness it's the mean of |deviation|³ over the standard deviation cubed.
+
+For a height, it's y's standard deviation times 1 + d, where d is how many of x's standard deviations the x that you name is from its mean. Allow for rounding the answer to an F64 too. A height is measured from the means, so it keeps digits that slope * x + intercept loses when the x values are large and close together. At 0, it equals the intercept only up to rounding.
+
+One error does grow with the stream. A plain summary's height may also be that of an x that's off by n × 1e-32 of the mean of x. That only shows in a very long stream whose x values differ in just their last few digits. With 100 million pairs on two adjacent F64s, the worst that we found was 2e-13 of the natural size.
 
 ## Fading summaries
 A plain summary never forgets, so a long steady past hides what's happening now. In a `FadingSummary` or a `FadingPairSummary`, each measurement comes with a time. Its age is the summary's latest time less its own, and its weight is 2^(-age / half-life).
@@ -98,6 +106,9 @@ fn main() {
   }
 
   Console.print(sensor.slope().to_fixed(3))  // 0.077, where a PairSummary gives 0.00002
+
+  // The line shows where the sensor stands now. Its last reading was 20.5.
+  Console.print(sensor.height_at(720.0).to_fixed(2))  // 20.49, where the mean lags at 20.38
 }
 ```
 
@@ -112,9 +123,9 @@ fn main() {
 | `merge(other)` | `merge(other)` |
 | `half_life`, `count` | `half_life()`, `count()` |
 | `total_weight()`, `latest_time()` | `total_weight()`, `latest_time()` |
-| `mean()`, `variance()`, `standard_deviation()`, `skewness()` | The same on `x` and `y`, and `covariance()`, `slope()`, `intercept()` |
+| `mean()`, `variance()`, `standard_deviation()`, `skewness()` | The same on `x` and `y`, and `covariance()`, `slope()`, `intercept()`, `height_at(x)` |
 
-The statistics are the population formulas, with weighted averages. There are no sample forms. They fail with a `NoAnswer` for the same reasons as a plain summary's, going by the count, in which each measurement counts once. An empty summary's total weight is 0, and its latest time is `:too_few`.
+The statistics are the population formulas, with weighted averages. There are no sample forms. They fail with a `NoAnswer` for the same reasons as a plain summary's, going by the count, in which each measurement counts once. An empty summary's total weight is 0, and its latest time is `:too_few`. `height_at` takes an x and not a time, so asking about the future fades nothing.
 
 A time is any finite number, in the half-life's unit. Times may repeat, and arrive in any order. One that isn't finite gets the same `Refusal` as such a value. The summary has no clock, so nothing fades until a later time arrives. **Check times that you don't trust:** one that's far in the future makes all the others old, including those that arrive after it.
 
@@ -144,6 +155,16 @@ Both types can be written as JSON or bytes. A fading summary is never read as a 
 For the third moment and the correlation, 2^-4000 is first added to each sum of squares, as it may have faded to 0. If the values are all equal, as they must be for a count of 1, the mean must be that value, and the variance, third moment and covariance must be 0. An empty summary must be all zeros, apart from its half-life. As with a plain summary, one that's within the limits is read even if it was made up, and may then lead to one that isn't.
 
 ## What's proved
+### Heights, in both kinds of summary
+- An x is refused exactly when it's a NaN or an infinity, and the reason is `:not_finite`.
+- At every other x, the height is `:too_few` or `:no_spread` exactly when the slope is, and for the same reason. What's said below of when a statistic is undefined is about such an x.
+
+**Checked by the compiler:** asking for a height never changes the summary, as `height_at` can only read it.
+
+**Checked on every call:** a height is never a NaN or an infinity.
+
+**Only tested:** a height matches the exact two-pass line, on the same kinds of stream as the other statistics, at measured x values, next to them and far away. It's `:too_large` only when it or its rounding overflows, and a level line gives exactly its y. The allowance of n × 1e-32 is an estimate from the mean's digits.
+
 ### Plain summaries
 - A variance or a standard deviation is never negative.
 - Up to 10^13 measurements, a summary never holds a NaN or an infinity, whether it was added to, merged or read. So it has a mean unless it's empty, and a variance or a standard deviation can be `:too_large` only if a value is beyond ±1e140.

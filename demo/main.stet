@@ -57,6 +57,9 @@ fn watch_for_a_month() {
   Console.print("Drift after a month, in degrees an hour")
   Console.print("  over all time                {all_time.slope().to_fixed(5)}")
   Console.print("  with a half-life of an hour  {recent.slope().to_fixed(5)}")
+  Console.print("Where it stands now, after a last reading of 20.50")
+  Console.print("  by the fading mean  {recent.y.mean().to_fixed(2)}")
+  Console.print("  by the fading line  {recent.height_at(720.0).to_fixed(2)}")
 }
 
 fn main() {

@@ -155,9 +155,15 @@ Both types can be written as JSON or bytes. A fading summary is never read as a 
 For the third moment and the correlation, 2^-4000 is first added to each sum of squares, as it may have faded to 0. If the values are all equal, as they must be for a count of 1, the mean must be that value, and the variance, third moment and covariance must be 0. An empty summary must be all zeros, apart from its half-life. As with a plain summary, one that's within the limits is read even if it was made up, and may then lead to one that isn't.
 
 ## What's proved
+The proofs are mostly about which measurements are refused, when a statistic is undefined, and the order of a merge not mattering. **That a statistic has the right value is only tested,** and so is reading back what was written.
+
+The rules on what a batch refuses, and that it never allocates, are proved for records that are F64s or tuples of them, with picking functions that just return those. Other records, picking functions that fail, and most uses of `of` are only tested.
+
 ### Heights, in both kinds of summary
 - An x is refused exactly when it's a NaN or an infinity, and the reason is `:not_finite`.
-- At every other x, the height is `:too_few` or `:no_spread` exactly when the slope is, and for the same reason. What's said below of when a statistic is undefined is about such an x.
+- At every other x, the height is `:too_few` or `:no_spread` exactly when the slope is, and for the same reason.
+
+In the sections below, a height means one at a finite x.
 
 **Checked by the compiler:** asking for a height never changes the summary, as `height_at` can only read it.
 
@@ -167,16 +173,14 @@ For the third moment and the correlation, 2^-4000 is first added to each sum of 
 
 ### Plain summaries
 - A variance or a standard deviation is never negative.
-- Up to 10^13 measurements, a summary never holds a NaN or an infinity, whether it was added to, merged or read. So it has a mean unless it's empty, and a variance or a standard deviation can be `:too_large` only if a value is beyond ±1e140.
+- Up to 10^13 measurements, a summary never holds a NaN or an infinity, whether it was added to, merged or read. Up to that count, it has a mean unless it's empty, and a variance or a standard deviation can be `:too_large` only if a value is beyond ±1e140.
 - A mean is between the lowest and highest values, as it's clamped to them.
 - Merging gives the same summary, bit for bit, in either order, and its count is the sum of the two.
 - Merging with an empty summary changes nothing, on either side.
-- `add`, `add_all` and `merge` refuse exactly the NaNs and infinities, and whatever would overflow the count, and a refusal changes nothing. `add` and `merge` give the right reason, and a batch that has room names its first bad record.
-- A statistic is `:too_few` exactly when there are fewer measurements than the table says.
+- `add`, `add_all` and `merge` refuse exactly the NaNs and infinities, and whatever would overflow the count, and a refusal changes nothing. `add` and `merge` give the right reason. A batch names its first bad record, unless it would also overflow the count.
+- A statistic is `:too_few` exactly when there are fewer measurements than the table under [Calls](#calls) says.
 - Given enough measurements, skewness is `:no_spread` exactly when they're all equal, and the line exactly when the x values are. That holds after any mix of adds, batches and merges, though a summary that was read is taken at its word on its lowest and highest values. No other statistic is ever `:no_spread`.
 - `add`, `add_all` and `merge` never allocate, and the package's own code never panics.
-
-Batches are proved for records that are F64s or pairs of them, with picking functions that just return those. Other records, and picking functions that fail, are tested.
 
 **Checked by the compiler:** a summary never grows, as neither type can own memory (tests/size.tests).
 
@@ -191,21 +195,23 @@ Batches are proved for records that are F64s or pairs of them, with picking func
 Constant time isn't proved, but `add` and `merge` have no loops.
 
 ### Fading summaries
-- A half-life is refused exactly when it isn't finite and above zero, and a merge exactly when the half-lives differ or the count would overflow. Each gives the right reason.
-- `add` and `add_all` refuse exactly the values and times that aren't finite, and whatever would overflow the count. `add` gives the right reason, and a batch that has room names its first bad record. No refusal changes anything.
-- After `add` or `merge`, the count is the sum of the two, the latest time is the later one, and the half-life is as it was.
-- Merging gives the same summary, bit for bit, in either order. Merging with an empty one changes nothing, on either side.
+- Making an empty summary fails exactly when the half-life is zero, negative, infinite or a NaN. A merge is refused exactly when the half-lives differ or the count would overflow. Each gives the right reason.
+- `add` and `add_all` refuse exactly the values and times that aren't finite, and whatever would overflow the count. `add` gives the right reason. A batch names its first bad record, unless it would also overflow the count. No refusal changes anything.
+- `add` and `merge` add up the counts, and keep the later time and the lowest and highest values of the two. The half-life stays as it was.
+- Merging gives the same summary, bit for bit, in either order. Merging with an empty one that has the same half-life changes nothing, on either side.
 - A summary never holds a NaN or an infinity, at any count. It has a mean unless it's empty, and that's between the lowest and highest values, as it's clamped to them.
 - A variance or a standard deviation is never negative.
 - A statistic is `:too_few` exactly when there are fewer measurements than its population form needs.
-- Given two measurements, skewness is `:no_spread` if the summary's lowest and highest values are equal, and so is the line if those of x are. `add` and `merge` keep those values exact. Only skewness and the line are ever `:no_spread`.
+- Given two or more measurements, skewness is `:no_spread` if the summary's lowest and highest values are equal, and so is the line if those of x are. That they have an answer when recent values differ is only tested. No other statistic is ever `:no_spread`.
 - `add`, `add_all` and `merge` never allocate, and never panic.
 
-Batches are proved for records that are tuples of F64s, as above. That a summary never grows is checked by the compiler. That the other statistics are never a NaN or an infinity is checked on every call.
+**Checked by the compiler:** a summary never grows.
+
+**Checked on every call:** a statistic is never a NaN or an infinity. For `total_weight()`, that's only tested.
 
 **Only tested:**
 - The weights, the total weight and the statistics match the weighted two-pass formulas, in any order, and however a stream is cut and merged. The tests work those out in exact arithmetic, apart from rounding each weight once. They use the same awkward values as for plain summaries, with half-lives and times of every size, silences and wild readings. A script runs streams of a million pairs. Run by hand on 100 million, test/fading_long_stream.stet found at most 5e-16.
-- Skewness and the line are never `:no_spread` if two values that are up to 500 half-lives old differ, and always are if none that are under 513 do.
+- Skewness and the line are never `:no_spread` if the values (for a line, the x values) of the last 500 half-lives aren't all equal. They always are if those of the last 513 are all equal.
 - A statistic is `:too_large` only when it or its rounding overflows.
 - A summary of real measurements reads back exactly, one that's outside the limits is refused, and neither kind is read as the other.
 - A written `FadingSummary` is at most 220 bytes, or 600 as JSON, and a `FadingPairSummary` at most 500, or 1,300.

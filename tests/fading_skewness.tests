@@ -1,0 +1,102 @@
+// As a reading fades, its cube can come to dwarf the variance. If such cubes cancel, what's left of
+// them may be only rounding. The numbered examples are their owner's.
+
+import bytes
+import json
+import runstats { FadingPairSummary, FadingSummary }
+import ./fading_checks { merged_fading }
+
+fn starting_with(values: [F64]) -> FadingSummary {
+  FadingSummary.of(1.0, values, value => value, _ => 0.0)
+}
+
+// Adds 20 at each whole time after the latest one.
+fn settled(start: FadingSummary, until: Int) -> FadingSummary {
+  var summary = copy start
+  while summary.latest_time() < F64(until) { summary.add(20.0, summary.latest_time() + 1.0) }
+  summary
+}
+
+pub fn check_zero_or_withheld(summary: FadingSummary) {
+  skewness = summary.skewness() catch :too_large { return }
+  expect skewness.is_near(0.0, 0.001)
+}
+
+// Checks the first case, at one of the times in `ends`.
+fn check_symmetric(summary: FadingSummary) {
+  time = summary.latest_time()
+  if time == 30.0 {
+    expect summary.skewness().is_near(0.0, 1e-9)
+  } else if time == 520.0 {
+    expect summary.skewness() fails :no_spread
+  } else {
+    check_zero_or_withheld(summary)
+  }
+
+  if time == 300.0 {
+    expect summary.mean() == 20.0 and summary.variance().is_near(4.909093465e-91, 1e-100)
+  }
+}
+
+const ends: List<Int> = [30, 240, 300, 500, 520]
+
+const orders: List<[F64; 3]> = [
+  [19.0, 20.0, 21.0],
+  [19.0, 21.0, 20.0],
+  [20.0, 19.0, 21.0],
+  [20.0, 21.0, 19.0],
+  [21.0, 19.0, 20.0],
+  [21.0, 20.0, 19.0],
+]
+
+test "1: a sensor that settles after symmetric values has no made-up skewness" {
+  check_symmetric(settled(starting_with(each(orders)), each(ends)))
+}
+
+test "1: nor has either half of a summary of pairs" {
+  var pairs = FadingPairSummary.of(1.0, each(orders), value => value, value => value, _ => 0.0)
+  for time in 1..=each(ends) { pairs.add(20.0, 20.0, F64(time)) }
+  check_symmetric(each(pairs.x, pairs.y))
+}
+
+test "1: nor if the first three come in by a merge" {
+  start = starting_with(each(orders))
+  rest = FadingSummary.of(1.0, [20.0], value => value, _ => 1.0)
+  end = each(ends)
+  check_symmetric(merged_fading(settled(rest, end), start))
+  check_symmetric(settled(merged_fading(rest, start), end))
+}
+
+test "1: nor if it's written and read back" {
+  written = settled(starting_with(each(orders)), 1)
+  start = each(
+    json.decode<FadingSummary>(json.encode(written)),
+    bytes.try_decode<FadingSummary>(bytes.encode(written)) else panic("it reads back"),
+  )
+
+  check_symmetric(settled(start, each(ends)))
+}
+
+test "2: a huge skewness that's real is still given" {
+  start = starting_with([19.0, 20.0, 22.0])
+  expect settled(start, 10).skewness().is_near(28.31543293, 1e-8)
+  expect settled(start, 60).skewness().is_near(950_731_539.2, 0.1)
+  expect settled(start, 300).skewness().is_near(1.263738978e45, 1e36)
+}
+
+test "3: opposite wild readings give no made-up skewness, and then fade" {
+  var summary = starting_with([-3.4e38, 0.0, 3.4e38])
+  for time in 1..=500 {
+    summary.add_all([-1.0, 1.0], value => value, _ => F64(time))
+    check_zero_or_withheld(summary)
+    if time == 30 { expect summary.skewness().is_near(0.0, 1e-9) }
+    if time >= 400 { expect summary.skewness().is_near(0.0, 1e-13) }
+  }
+}
+
+test "4: the skewness is back as soon as the sensor moves" {
+  var summary = settled(starting_with(each(orders)), 300)
+  summary.add_all([301.0, 302.0], _ => 23.0, time => time)
+  expect summary.mean() == 22.25 and summary.variance() == 1.6875
+  expect summary.skewness().is_near(-1.154700538, 1e-9)
+}

@@ -150,13 +150,19 @@ fn check_half(summary: FadingSummary, stream: Weighed, half: Half) {
   check_close(() => summary.mean(), column.mean(), tolerance * deviation)
   check_close(() => summary.variance(), variance, tolerance * saturated(variance))
   check_close(() => summary.standard_deviation(), deviation, tolerance * deviation)
-  if is_defined(() => summary.skewness(), stream, half) {
-    check_close(
-      () => summary.skewness(),
-      column.skewness(:population),
-      column.skewness_bound(parts),
-    )
+  if is_defined(() => summary.skewness(), stream, half) { check_skewness(summary, column) }
+}
+
+// A skewness is also right to a thousandth of its scale, and may only be withheld if its natural
+// size is over a million times that.
+fn check_skewness(summary: FadingSummary, column: Column) {
+  exact = column.skewness(:population)
+  scale = max(1.0, saturated(exact).abs())
+  if column.skewness_bound(1_000_000) > scale {
+    _ = summary.skewness() catch :too_large { return }
   }
+
+  check_close(() => summary.skewness(), exact, min(column.skewness_bound(parts), 0.001 * scale))
 }
 
 // Checks the reason for a statistic that needs two different values. Between 500 and 513 half-lives

@@ -3,8 +3,10 @@
 
 import bytes
 import json
+import random
 import runstats { FadingPairSummary, FadingSummary }
-import ./fading_checks { merged_fading }
+import ./fading_checks { check_fading_pairs, fade_pairs, merged_fading, merged_fading_pairs }
+import ./streams { Timed, shuffled }
 
 fn starting_with(values: [F64]) -> FadingSummary {
   FadingSummary.of(1.0, values, value => value, _ => 0.0)
@@ -99,4 +101,61 @@ test "4: the skewness is back as soon as the sensor moves" {
   summary.add_all([301.0, 302.0], _ => 23.0, time => time)
   expect summary.mean() == 22.25 and summary.variance() == 1.6875
   expect summary.skewness().is_near(-1.154700538, 1e-9)
+}
+
+// How closely the cubes of the old readings cancel.
+type Balance =
+  | exact   // Each has a mirror image at the same time.
+  | tilted  // Each image is a little too far out, which leaves a real skewness.
+  | lagged  // Each image is older and farther out, so the rounding of the weights matters too.
+
+// Returns some old readings that cancel, and then a few that are level, or vary by much less.
+fn canceling_readings(balance: Balance, is_stuck: Bool, half_life: F64, seed: u64) -> List<Timed> {
+  var rng = random.new(seed), readings = List<(F64, F64)>()
+  level = [0.0, 20.0, -1e15][rng.below(3)]
+  wildness = rng.below([10, 130, 1000][rng.below(3)])
+  for _ in 0..=rng.below(4) {
+    distance = F64(1 + rng.below(99)).ldexp(wildness)
+    time = 5.0 * rng.normal()
+    lag = if balance == :lagged { 3.0 * rng.float() } else { 0.0 }
+    stretch = if balance == :tilted { 1.0 + 1.0.ldexp(-rng.below(53)) } else { (lag / 3.0).exp2() }
+    readings.extend([(level + distance, time), (level - distance * stretch, time - lag)])
+  }
+
+  // These ages pass through the stages at which the old cubes dwarf the rest, and then fade away.
+  age = rng.float() * [100.0, 520.0, 3.2 * F64(wildness)][rng.below(3)]
+  for _ in 0..=rng.below(4) {
+    distance = if is_stuck { 0.0 } else { F64(1 + rng.below(3)) }
+    time = age + rng.normal()
+    readings.extend([(level + distance, time), (level - distance, time)])
+  }
+
+  readings.map(((x, time)) => Timed { x, y: -x, time: time * half_life })
+}
+
+// Cuts the readings up at random, and merges the pieces. Some are written and read back on the way.
+fn gathered(half_life: F64, readings: [Timed], edit rng: random.Rng) -> FadingPairSummary {
+  if readings.size < 2 or rng.below(3) == 0 { return fade_pairs(half_life, readings) }
+
+  cut = rng.below(readings.size)
+  first = gathered(half_life, readings[..cut], edit rng)
+  both = merged_fading_pairs(first, gathered(half_life, readings[cut..], edit rng))
+  match rng.below(3) {
+    0 => json.decode<FadingPairSummary>(json.encode(both))
+    1 => bytes.try_decode<FadingPairSummary>(bytes.encode(both)) else panic("it reads back")
+    else => both
+  }
+}
+
+test "a skewness is right or withheld, however its cubes cancel and its readings arrive" (
+  balance: Balance,
+  is_stuck: Bool,
+  seed: u64,
+) {
+  var rng = random.new(~seed)
+  half_life = rng.normal().exp()
+  readings = canceling_readings(balance, is_stuck, half_life, seed)
+  check_fading_pairs(fade_pairs(half_life, readings), half_life, readings)
+  late = shuffled(readings, seed)
+  check_fading_pairs(gathered(half_life, late, edit rng), half_life, readings)
 }

@@ -134,7 +134,9 @@ A `HalfLifeRefusal` is `:invalid_half_life` for one that isn't finite and above 
 ### The distant past, and rounding
 A measurement that's up to 500 half-lives old always has its full weight. An older one may count for less, or for nothing. So if the values (for a line, the x values) have all been equal for over 500 half-lives, skewness and the line may be `:no_spread`, and by 513 they always are.
 
-Allow the same rounding as for a plain summary: 1e-13 of the statistic's natural size, with weighted averages, and 1e-13 of the total weight. That doesn't grow with the stream, or with the size of the times. A wild reading adds to the natural size only by its weight, so its rounding fades with it. While a sensor is stuck on one value, the natural size of its skewness doubles every two half-lives, and so does the rounding.
+Allow the same rounding as for a plain summary: 1e-13 of the statistic's natural size, with weighted averages, and 1e-13 of the total weight. That doesn't grow with the stream, or with the size of the times. A wild reading adds to the natural size only by its weight, so its rounding fades with it.
+
+A skewness is also right to within 0.001 of its *scale*, which is the larger of 1 and the exact answer's size. Otherwise it's `:too_large`. That can only happen if its natural size is over a million times its scale, which takes faint old readings whose cubes dwarf the variance and cancel each other. For example, while a sensor is stuck on one value, the natural size doubles every two half-lives. If its last swings were symmetric, the skewness is withheld after about 50 half-lives, until the sensor moves again. If they weren't, the skewness really is huge, and is given.
 
 Each weight is worked out once, and from then on only halved. The sums keep 120 binary digits, and each has its own exponent. That takes longer than a plain update: up to about a microsecond for a pair.
 
@@ -148,11 +150,14 @@ Both types can be written as JSON or bytes. A fading summary is never read as a 
 | `varied_at`, when a value last differed from the anchor | No later than the latest time, and left out just if the values are all equal |
 | Variance | From 0 to range² / 2, which is twice the most |
 | Third moment | Up to 2 × range × variance in size, which is at least twice the most |
+| `gross_cubes`, which estimates the sum of the cubes if none canceled | From 0 to the limit on that sum, or left out |
 | Correlation | Up to 1 + 1e-13 in size |
 | Each sum, which is `digits` × 2^`exponent` | Exactly 120 binary digits, and an exponent from -10,000 to 10,000, or else both 0 |
 | The halves of a pair | The same half-life, count, latest time and total weight |
 
-For the third moment and the correlation, 2^-4000 is first added to each sum of squares, as it may have faded to 0. If the values are all equal, as they must be for a count of 1, the mean must be that value, and the variance, third moment and covariance must be 0. An empty summary must be all zeros, apart from its half-life. As with a plain summary, one that's within the limits is read even if it was made up, and may then lead to one that isn't.
+For the third moment, `gross_cubes` and the correlation, 2^-4000 is first added to each sum of squares, as it may have faded to 0. If the values are all equal, as they must be for a count of 1, the mean must be that value, and the variance, third moment, `gross_cubes` and covariance must be 0. An empty summary must be all zeros, apart from its half-life. As with a plain summary, one that's within the limits is read even if it was made up, and may then lead to one that isn't.
+
+A summary from an earlier version has no `gross_cubes`, and is taken at its word. It gives the skewness that it gave, even if that was only rounding, and rounding that it already holds may still show later. An earlier version refuses bytes that have the field, so upgrade the readers of bytes before the writers. In JSON it skips the field, so a summary that it passes on is taken at its word too.
 
 ## What's proved
 The proofs are mostly about which measurements are refused, when a statistic is undefined, and the order of a merge not mattering. **That a statistic has the right value is only tested,** and so is reading back what was written.
@@ -212,8 +217,8 @@ Constant time isn't proved, but `add` and `merge` have no loops.
 **Only tested:**
 - The weights, the total weight and the statistics match the weighted two-pass formulas, in any order, and however a stream is cut and merged. The tests work those out in exact arithmetic, apart from rounding each weight once. They use the same awkward values as for plain summaries, with half-lives and times of every size, silences and wild readings. A script runs streams of a million pairs. Run by hand on 100 million, test/fading_long_stream.stet found at most 5e-16.
 - Skewness and the line are never `:no_spread` if the values (for a line, the x values) of the last 500 half-lives aren't all equal. They always are if those of the last 513 are all equal.
-- A statistic is `:too_large` only when it or its rounding overflows.
+- A skewness is within 0.001 of its scale, or is withheld, and is only withheld if its natural size is over a million times its scale. The tests draw readings whose cubes cancel, and shuffle, cut, merge, write and read them. Otherwise, a statistic is `:too_large` only when it or its rounding overflows.
 - A summary of real measurements reads back exactly, one that's outside the limits is refused, and neither kind is read as the other.
-- A written `FadingSummary` is at most 220 bytes, or 600 as JSON, and a `FadingPairSummary` at most 500, or 1,300.
+- A written `FadingSummary` is at most 250 bytes, or 700 as JSON, and a `FadingPairSummary` at most 560, or 1,500.
 
 Constant time isn't proved. Only the remainder of a time over the half-life takes a varying number of steps, which an F64's range limits.

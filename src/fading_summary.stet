@@ -26,6 +26,9 @@ pub type FadingSummary {
   internal readonly weight: Vast = Vast {},
   internal readonly squares: Vast = Vast {},  // The weighted squares of the deviations.
   cubes: Vast = Vast {},                      // The weighted cubes.
+
+  // Roughly what `cubes` would be if none of them canceled, which its rounding is relative to.
+  gross_cubes: Vast = Vast {},
 }
   claim is_half_life(@half_life)
   claim if @count == 0 { identical(self, FadingSummary { half_life: @half_life }) }
@@ -155,15 +158,32 @@ pub fn FadingSummary.standard_deviation(self) -> F64 fails NoAnswer {
   in_range(@average(@squares).root())
 }
 
-// Is positive if the longer tail is on the high side. It's g1, with weighted averages.
+// Is positive if the longer tail is on the high side. It's g1, with weighted averages. It's
+// `:too_large` if it might be lost in rounding, as it is when old, faint readings cancel.
 pub fn FadingSummary.skewness(self) -> F64 fails NoAnswer {
   claim (fails :too_few) == (@count < 2)
   claim if @count >= 2 and @lowest == @highest { fails :no_spread }
   claim if succeeds { result.is_finite() }
 
   ratio = @over_squares(@cubes)
+  if not @gross_cubes.is_at_most(@cubes_scale().times(most_canceling)) { fail :too_large }
+
   size = ratio.squared().times(@weight).over(@squares).root()
   in_range(if ratio.digits < 0 { -size } else { size })
+}
+
+// A skewness has to be given if its natural size is up to 1e6 times its scale, and past 1e10 times,
+// the rounding that's allowed is over a thousandth of that scale. This is halfway between, so
+// `gross_cubes` and `cubes_scale` together may be off by a factor of 100 either way.
+const most_canceling = Vast(1e8)
+
+// Returns the size of `cubes`, or if it's more, from half to all of what a skewness of 1 would
+// need. What they'd be if none canceled is never less than this.
+fn FadingSummary.cubes_scale(self) -> Vast {
+  require @count > 0
+
+  for_one = @squares.times(@squares.over(@weight).rough_root())
+  if for_one.is_at_most(@cubes.abs()) { @cubes.abs() } else { for_one }
 }
 
 internal fn FadingSummary.center(self) -> Vast { Vast(@anchor).plus(@offset) }
@@ -238,10 +258,11 @@ fn FadingSummary.take_in(edit self, other: FadingSummary) fails Refusal {
 // rounds the same way whichever is merged into the other.
 internal fn FadingSummary.order(
   self,
-) -> (F64, Count, (u64, u64, u64, u64, u64), (Bits, Bits, Bits, Bits)) {
+) -> (F64, Count, (u64, u64, u64, u64, u64), (Bits, Bits, Bits, Bits, Bits)) {
   values =
     (@latest.bits(), @lowest.bits(), @highest.bits(), @anchor.bits(), (@varied_at else 0.0).bits())
-  (@latest, @count, values, (@offset.bits(), @weight.bits(), @squares.bits(), @cubes.bits()))
+  sums = (@offset.bits(), @weight.bits(), @squares.bits(), @cubes.bits(), @gross_cubes.bits())
+  (@latest, @count, values, sums)
 }
 
 // How the weights of two summaries go together, once the earlier one's have faded.
@@ -280,6 +301,10 @@ internal fn combine(later: FadingSummary, earlier: FadingSummary, blend: Blend) 
   imbalance = blend.later_share.times(squares).minus(blend.earlier_share.times(later.squares))
   lopsidedness = growth.times(blend.later_share.minus(blend.earlier_share))
   cubes_growth = gap.times(lopsidedness.plus(three.times(imbalance)))
+
+  // The sizes of the cubes have no exact update, so this counts just the gap between the groups.
+  // The total is at most 3.5 times too high, and about 6 times too low for 2^62 merged evenly.
+  gross_growth = gap.abs().times(growth)
   FadingSummary {
     ..later,
     count: later.count + earlier.count,
@@ -290,6 +315,9 @@ internal fn combine(later: FadingSummary, earlier: FadingSummary, blend: Blend) 
     weight: blend.weight,
     squares: later.squares.plus(squares).plus(growth),
     cubes: later.cubes.plus(earlier.cubes.halved(blend.halvings)).plus(cubes_growth),
+    gross_cubes: later.gross_cubes
+      .plus(earlier.gross_cubes.halved(blend.halvings))
+      .plus(gross_growth),
   }
 }
 
@@ -322,6 +350,7 @@ pub data WrittenFading {
   weight: Vast,
   squares: Vast,
   cubes: Vast,
+  gross_cubes: Vast? = none,  // Older summaries lack it.
 }
 
 pub FadingSummary is Json, Bytes
@@ -340,6 +369,7 @@ pub FadingSummary is StandIn {
       weight: @weight,
       squares: @squares,
       cubes: @cubes,
+      gross_cubes: @gross_cubes,
     }
   }
 
@@ -358,12 +388,14 @@ pub FadingSummary is StandIn {
       weight,
       squares,
       cubes,
+      gross_cubes,
     } = written
 
     if not is_half_life(half_life) { return none }
     if count == 0 {
       empty = FadingSummary { half_life }
-      return if written == empty.stand_in() { empty } else { none }
+      filled_in = WrittenFading { ..written, gross_cubes: gross_cubes else Vast {} }
+      return if filled_in == empty.stand_in() { empty } else { none }
     }
 
     are_finite = latest.is_finite() and lowest.is_finite() and highest.is_finite()
@@ -381,7 +413,7 @@ pub FadingSummary is StandIn {
       return none
     }
 
-    summary = FadingSummary {
+    var summary = FadingSummary {
       half_life,
       count,
       latest,
@@ -395,6 +427,8 @@ pub FadingSummary is StandIn {
       cubes,
     }
 
+    // An older summary doesn't say how much has canceled, and so is taken at its word.
+    summary.gross_cubes = gross_cubes else summary.cubes_scale()
     if summary.is_plausible() { summary } else { none }
   }
 }
@@ -408,14 +442,20 @@ fn FadingSummary.is_plausible(self) -> Bool {
   most_weight = F64(@count) * (1.0 + rounding_allowance)
   if not (1.0 - rounding_allowance <= @total_weight() <= most_weight) { return false }
   if @lowest == @highest {
-    return @offset == Vast {} and @squares == Vast {} and @cubes == Vast {}
+    return @offset == Vast {}
+      and @squares == Vast {}
+      and @cubes == Vast {}
+      and @gross_cubes == Vast {}
   }
 
   width = Vast(@highest).minus(Vast(@lowest))
+  cubes_limit = width.times(@padded_squares())
   @count >= 2
     and @lowest <= @center().to_float() <= @highest
     and @squares.is_at_most(@weight.times(width.squared()).halved(1))
-    and @cubes.abs().halved(1).is_at_most(width.times(@padded_squares()))
+    and @cubes.abs().halved(1).is_at_most(cubes_limit)
+    and @gross_cubes.digits >= 0
+    and @gross_cubes.halved(1).is_at_most(cubes_limit)
 }
 
 // The sum of squares may fade to 0 before a sum that it limits does, so this leaves room for that.

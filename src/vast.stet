@@ -115,6 +115,12 @@ pub fn Vast.root(self) -> F64 {
   scaled((if exponent % 2 == 0 { lead } else { 2.0 * lead }).sqrt(), exponent.floor_div(2))
 }
 
+// Returns the square root of the number's size, rounded down to a power of two.
+pub fn Vast.rough_root(self) -> Vast {
+  if @digits == 0 { return self }
+  rounded(1, (@exponent + precision - 1).floor_div(2))
+}
+
 // These tell two numbers apart, but aren't in their order.
 pub type Bits = (i128, Int)
 

@@ -43,6 +43,14 @@ test "numbers compare as their exact values do" (first: Drawn, second: Drawn) {
   expect a.abs().exact() == a.exact().abs()
 }
 
+test "a rough root is from half of the root to all of it" (drawn: Drawn) {
+  size = drawn.number().abs()
+  square = size.rough_root().squared()
+  expect square.is_at_most(size) and not square.is_at_most(size.halved(2))
+}
+
+expect Vast {}.rough_root() == Vast {}
+
 test "a number less itself is exactly 0" (drawn: Drawn) {
   expect drawn.number().minus(drawn.number()) == Vast {}
 }

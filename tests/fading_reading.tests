@@ -3,9 +3,10 @@
 import bytes { Bytes }
 import json { Json }
 import runstats { FadingPairSummary, FadingSummary }
-import ./fading_checks { fade_pairs, merged_fading_pairs }
+import ./fading_checks { fade_pairs, fade_x, merged_fading, merged_fading_pairs }
+import ./fading_skewness { check_zero_or_withheld }
 import ./fading_summary { fade }
-import ./streams { Timed }
+import ./streams { History, Timed }
 
 // These have the layout of a written summary, and none of its rules.
 data Sum { digits: i128, exponent: Int }
@@ -22,6 +23,7 @@ data Fields is Json, Bytes {
   weight: Sum,
   squares: Sum,
   cubes: Sum,
+  gross_cubes: Sum?,
 }
 
 data PairFields is Json, Bytes { x: Fields, y: Fields, products: Sum }
@@ -54,6 +56,7 @@ fn is_read(fields: Fields) -> Bool {
     varied_at: none,
     squares: zero,
     cubes: zero,
+    gross_cubes: zero,
   }
 
   expect are_read(fields, level, zero) == (from_json is not none)
@@ -68,8 +71,11 @@ fn are_read(x: Fields, y: Fields, products: Sum) -> Bool {
   from_json is not none
 }
 
-// Its range is 1 wide, its weight is 4, and its sum of squares is 1.
-fn four() -> Fields { fields_of([0.0, 0.0, 1.0, 1.0]) }
+// Its range is 1 wide, its weight is 4, and its sum of squares is 1. It has no gross cubes, so that
+// their limit can't be what refuses a change to another field.
+fn four() -> Fields {
+  Fields { ..fields_of([0.0, 0.0, 1.0, 1.0]), gross_cubes: none }
+}
 
 const just_over = 1.0 + 1e-15
 
@@ -95,6 +101,7 @@ fn with_one_sum_replaced(fields: Fields, value: Sum) -> List<Fields> {
     Fields { ..fields, weight: value },
     Fields { ..fields, squares: value },
     Fields { ..fields, cubes: value },
+    Fields { ..fields, gross_cubes: value },
   ]
 }
 
@@ -163,6 +170,37 @@ test "the sums are read up to the limits that README.md gives, and no further" {
   expect not is_read(Fields { ..four(), squares, cubes: sum(sign * 2.0 * just_over, power) })
 }
 
+test "so are the gross cubes" {
+  (squares, power) = each((sum(1.0), 0), (zero, -4000))
+  fields = Fields { ..four(), squares, cubes: zero }
+  expect is_read(Fields { ..fields, gross_cubes: each(zero, sum(2.0, power)) })
+  expect not is_read(Fields {
+    ..fields,
+    gross_cubes: each(sum(-1.0, -9000), sum(2.0 * just_over, power)),
+  })
+}
+
+// Returns the summary as it's read after an earlier version has passed it on as JSON.
+fn without_gross_cubes(summary: FadingSummary) -> FadingSummary {
+  fields = Fields { ..json.decode<Fields>(json.encode(summary)), gross_cubes: none }
+  json.decode<FadingSummary>(json.encode(fields))
+}
+
+test "a summary with no gross cubes keeps its skewness, and reads back" (history: History) {
+  summary = fade_x(history.half_life(), history.readings())
+  older = without_gross_cubes(summary)
+  expect json.decode<FadingSummary>(json.encode(older)) == older
+
+  skewness = summary.skewness() catch _ { return }
+  expect older.skewness() == skewness
+}
+
+test "two of those whose real skews cancel get no made-up skewness" {
+  high = fade(1.0, [(19.0, 0.0), (20.0, 0.0), (22.0, 0.0), (20.0, 300.0)])
+  low = fade(1.0, [(18.0, 0.0), (21.0, 0.0), (20.0, 0.0), (20.0, 300.0)])
+  check_zero_or_withheld(merged_fading(without_gross_cubes(high), without_gross_cubes(low)))
+}
+
 test "equal values have no spread or skew, and one value has no range" {
   equal = fields_of(List.filled(each(1, 5), 1.5))
   faint = sum(1.0, -9000)
@@ -172,6 +210,7 @@ test "equal values have no spread or skew, and one value has no range" {
       Fields { ..equal, offset: faint },
       Fields { ..equal, squares: faint },
       Fields { ..equal, cubes: faint },
+      Fields { ..equal, gross_cubes: faint },
     )
   )
   expect is_read(Fields { ..equal, highest: 2.0, varied_at: 0.0 }) == (equal.count > 1)

@@ -7,6 +7,7 @@ import json
 import runstats { FadingSummary, PairSummary }
 import ./checks { check_pairs, merged_pairs }
 import ./fading_checks { check_fading, merged_fading }
+import ./fading_skewness { check_zero_or_withheld }
 import ./streams { Timed, zip }
 
 // One summary, as JSON and as bytes.
@@ -93,6 +94,28 @@ const symmetric_at_300 = Saved {
 // The exact skewness is 0, but nothing that was written says so.
 test "a fading summary that had already lost its digits is taken at its word" {
   expect symmetric_at_300.fading().skewness() == -4_831_838_208.0
+}
+
+// The same, up to time 1.
+const symmetric_at_1 = Saved {
+  text: `{"half_life":1,"count":4,"latest":1,"lowest":19,"highest":21,"anchor":20,`
+    + `"offset":{"digits":"-797536797470949523742284236168206744","exponent":-240},`
+    + `"varied_at":0,"weight":{"digits":"830767497365572420564879412675215360",`
+    + `"exponent":-118},"squares":{"digits":"1329227995784915872903807060280344574",`
+    + `"exponent":-120},"cubes":{"digits":"-897228897154818214210069765689232587",`
+    + `"exponent":-238}}`,
+  hex: "8b3603f1060b23252cab82c684a685598802c719ce45e4e2000000000000f03f8292b6b7e6621effffffffff"
+    + "ffff1ffeffffffffffffff3877e200000000000033408292b6b7e6623eccccccccccccac1f35333333333333"
+    + "3338ede20000000000000000e2000000000000f03fe20000000000003540e200000000000034408292b6b7e6"
+    + "623e999999999999991f686666666666666638ef8292b6b7e6621e000000000000a000387504",
+}
+
+test "one that still had its digits gets no made-up skewness later" {
+  var summary = symmetric_at_1.fading()
+  for time in 2..=500 {
+    summary.add(20.0, F64(time))
+    check_zero_or_withheld(summary)
+  }
 }
 
 // An empty one, with a half-life of 1.

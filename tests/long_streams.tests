@@ -1,8 +1,10 @@
 // In a long stream, each measurement adds very little to a sum, and what's rounded off can add up.
 
+import bytes
 import json
+import random
 import runstats { PairSummary, Summary }
-import ./checks { check_long_pairs, summarize_points }
+import ./checks { check_long_pairs, merged_pairs, summarize_points }
 import ./streams { Point, Shape, stream, zip }
 
 test "two opposite glitches in a steady stream leave it with no skew" {
@@ -60,7 +62,47 @@ test "a long stream is as accurate as a short one, whether it's added or merged"
   expect json.decode<PairSummary>(json.encode(pairs)) == pairs
 }
 
-// Only a height can show the rounding in the tail of a mean, which adds up slowly.
+// How each of a stream's last measurements gets into the summary.
+type Route = added | merged | added_after_reading_back
+
+// Returns values that are all within a few F64s of each other, of any size.
+fn neighbors(count: Size, edit rng: random.Rng) -> List<F64> {
+  level = rng.normal().ldexp(rng.between(-1074, 1020))
+  List.filled_by(count, _ => F64.from_bits(level.bits() + u64(rng.below(3))))
+}
+
+// The longer the past, the less each update changes. Merges make a past of up to 2^61 pairs, so a
+// few thousand more show rounding that would take far longer to build up from the start. A height
+// shows it first, if the y values aren't so close that rounding the answer hides it.
+test "measurements after a vast past count in full, however close the values are" (
+  route: Route,
+  seed: u64,
+) {
+  var rng = random.new(seed)
+  points = zip(neighbors(3, edit rng), stream(:ordinary, 3, seed))
+  most_doublings = rng.between(48, 60)
+  var pairs = PairSummary(), times = List<Int>()
+  for point in points[..2] {
+    doublings = most_doublings - rng.below(3)
+    var past = summarize_points([point])
+    for _ in 0..doublings { past = merged_pairs(past, past) }
+    pairs.merge(past)
+    times.push(1 << doublings)
+  }
+
+  last = summarize_points(points[2..])
+  for _ in 0..rounds {
+    if route == :added_after_reading_back {
+      pairs = bytes.try_decode<PairSummary>(bytes.encode(pairs)) else panic("it reads back")
+    }
+
+    if route == :merged { pairs.merge(last) } else { pairs.add(points[2].x, points[2].y) }
+  }
+
+  check_long_pairs(pairs, points, times + [rounds])
+  expect json.decode<PairSummary>(json.encode(pairs)) == pairs
+}
+
 test "a height stays accurate in a long stream whose x values are adjacent F64s" {
   (low, step) = (1e15, 0.125)
   var pairs = PairSummary()

@@ -72,7 +72,7 @@ pub fn Column.skewness(self, form: Form) -> F64 {
   plain = @standardized(@power_sum(3), 1)
   if form == :population { return plain }
   n = @count.to_int() else panic("a sample has no weights")
-  plain * F64(n * (n - 1)).sqrt() / F64(n - 2)
+  plain * (F64(n) * F64(n - 1)).sqrt() / F64(n - 2)
 }
 
 // The skewness that there would be if no cubes canceled.

@@ -68,25 +68,24 @@ Both plain types can be written as JSON or bytes. A written summary has its coun
 |-|-|-|
 | Correlation | Up to 1 + 1e-13 + n × 1e-15 in size, and never over 1.25 | By that allowance for rounding, which is about 1e-6 for a billion pairs |
 | Mean | Anywhere in the range | A real one is at least 1/n of the range from each end |
+| The mean's `carry` | Up to 2^-52 of the range in size | At least twice the most |
 | Population variance | From range² / 4n to range² / 2 | Half the least possible, and twice the most |
 | Third moment, which gives the skewness | Up to 2 × range × variance in size | At least twice the most. Two values may have a skewness, which real ones don't |
 
-There's no such room if the values are all equal: the mean must be that value, and the variance, third moment and covariance must be 0. An empty summary must be all zeros.
+There's no such room if the values are all equal: the mean must be that value, and the carry, variance, third moment and covariance must be 0. An empty summary must be all zeros.
 
 A summary that's within every limit is read, even if it was made up, or damaged, or no stream has that exact mix of statistics. There's no checksum or signature, so get summaries by a route that you trust. If an impossible one is added to or merged, the result can be outside the limits, and is then refused when it's read back.
 
-The extra digits of the sums are in `tails` and `products_tail`. A summary from an earlier version has none, and is read as it was. An earlier version skips them in JSON, but refuses bytes that have them, so upgrade the readers of bytes before the writers.
+The extra digits of the sums are in `tails` and `products_tail`, and the mean's last ones are in `carry`. A summary from an earlier version may lack those fields. It's read as it was, with any error that it already had. An earlier version skips the fields that it doesn't know in JSON, but refuses bytes that have them, so upgrade the readers of bytes before the writers.
 
 ## Accuracy
-Every finite F64 is accepted. The updates are Welford's and Chan's, with two additions. The running mean and sums keep twice an F64's digits, so 1e15 + 4, 7, 13 and 16 have a sample variance of exactly 30, and a small measurement still counts after a billion others. And the sums are scaled by a power of two, so values near 1e300 or 1e-300 still have an accurate standard deviation and skewness.
+Every finite F64 is accepted. The updates are Welford's and Chan's, with three additions. The running mean and sums keep twice an F64's digits, so 1e15 + 4, 7, 13 and 16 have a sample variance of exactly 30, and a small measurement still counts after a billion others. Whatever an update rounds off the mean is carried into the next one. And the sums are scaled by a power of two, so values near 1e300 or 1e-300 still have an accurate standard deviation and skewness.
 
 As with the two-pass formulas, rounding is relative to the data. A statistic that's exactly 0, such as the skewness of symmetric values, may come out as 1e-16. If the rounding itself doesn't fit in an F64, the statistic may be `:too_large`, whatever its exact value. That can happen to the covariance of unrelated x and y values near 1e200.
 
-With one exception below, the error doesn't grow with the stream. Allow 1e-13 of the statistic's natural size, which is what the statistic would be if nothing in it canceled. For a covariance that's the product of the two standard deviations, and for a skewness it's the mean of |deviation|³ over the standard deviation cubed.
+The error doesn't grow with the stream. Allow 1e-13 of the statistic's natural size, which is what the statistic would be if nothing in it canceled. For a covariance that's the product of the two standard deviations, and for a skewness it's the mean of |deviation|³ over the standard deviation cubed.
 
 For a height, it's y's standard deviation times 1 + d, where d is how many of x's standard deviations the x that you name is from its mean. Allow for rounding the answer to an F64 too. A height is measured from the means, so it keeps digits that slope * x + intercept loses when the x values are large and close together. At 0, it equals the intercept only up to rounding.
-
-One error does grow with the stream. A plain summary's height may also be that of an x that's off by n × 1e-32 of the mean of x. That only shows in a very long stream whose x values differ in just their last few digits. With 100 million pairs on two adjacent F64s, the worst that we found was 2e-13 of the natural size.
 
 ## Fading summaries
 A plain summary never forgets, so a long steady past hides what's happening now. In a `FadingSummary` or a `FadingPairSummary`, each measurement comes with a time. Its age is the summary's latest time less its own, and its weight is 2^(-age / half-life).
@@ -174,7 +173,7 @@ In the sections below, a height means one at a finite x.
 
 **Checked on every call:** a height is never a NaN or an infinity.
 
-**Only tested:** a height matches the exact two-pass line, on the same kinds of stream as the other statistics, at measured x values, next to them and far away. It's `:too_large` only when it or its rounding overflows, and a level line gives exactly its y. The allowance of n × 1e-32 is an estimate from the mean's digits.
+**Only tested:** a height matches the exact two-pass line, on the same kinds of stream as the other statistics, at measured x values, next to them and far away. It's `:too_large` only when it or its rounding overflows, and a level line gives exactly its y.
 
 ### Plain summaries
 - A variance or a standard deviation is never negative.
@@ -192,10 +191,10 @@ In the sections below, a height means one at a finite x.
 **Checked on every call:** a statistic is never a NaN or an infinity.
 
 **Only tested:**
-- The statistics match the two-pass formulas, before and after merges. The tests work those out in exact arithmetic, on streams that are huge, tiny, closely spaced or led by an outlier. They allow an error of 1e-13, on up to 2,000 varied measurements, or 60,000 that repeat. Two scripts hold ten million evenly spaced or alternating pairs to that too. Run by hand on a billion pairs, test/error_growth.stet found at most 3e-16.
+- The statistics match the two-pass formulas, before and after merges. The tests work those out in exact arithmetic, on streams that are huge, tiny, closely spaced or led by an outlier. They allow an error of 1e-13, on up to 2,000 varied measurements, on 60,000 that repeat, and on 20,000 after merges have made a past of up to 2^61. Scripts hold ten million evenly spaced or alternating pairs to that too, and 100 million that step from one F64 to the next. Run by hand on a billion pairs, test/error_growth.stet found at most 3e-16.
 - A statistic is `:too_large` when it overflows, and only then, give or take that error. Nothing about that is proved for skewness, covariance or the line, or past 10^13 measurements.
 - A summary of real measurements reads back exactly from JSON and bytes, and one that's outside the limits for reading is refused. The tests try each limit, and every change to one byte of a sample.
-- A written `Summary` is at most 110 bytes, or 300 as JSON, and a `PairSummary` at most 250, or 700.
+- A written `Summary` is at most 110 bytes, or 330 as JSON, and a `PairSummary` at most 250, or 750.
 
 Constant time isn't proved, but `add` and `merge` have no loops.
 

@@ -41,6 +41,10 @@ pub type Summary {
   internal readonly center: Wide = Wide {},   // The mean.
   internal readonly squares: Wide = Wide {},  // The sum of the squared deviations from it.
   cubes: Wide = Wide {},                      // The sum of the cubed ones.
+
+  // What the mean's last move left out, which goes into its next one. It's too small to matter to
+  // any answer. But if the values differ only in their last digits, it would add up if dropped.
+  carry: F64 = 0.0,
 }
   claim if @count == 0 { identical(self, Summary {}) }
   claim not (@squares.head < 0.0)
@@ -49,6 +53,7 @@ pub type Summary {
   // No sum is a NaN or an infinity. The limits are loose, but each step can be proved to keep them.
   claim if 1 <= @count <= proved_count {
     is_bounded_mean(@center, @count)
+      and is_bounded_carry(@carry)
       and is_bounded_sum(@squares, squares_limit, @count)
       and is_bounded_sum(@cubes, cubes_limit, @count)
   }
@@ -192,8 +197,8 @@ internal fn Summary.refusal(self, value: F64) -> Refusal? {
 }
 
 // This is Welford's update, with Terriberry's term for the cubes. It returns how far the value is
-// from the old mean, in the new unit.
-internal fn Summary.update(edit self, value: F64) -> F64 {
+// from the old mean, in the new unit. Without `inline`, adding a pair takes half as long again.
+internal inline fn Summary.update(edit self, value: F64) -> F64 {
   require @count < Int.max_value(), value.is_finite()
 
   claim if @count <= proved_count { result.abs() <= 5.1 }
@@ -211,21 +216,32 @@ internal fn Summary.update(edit self, value: F64) -> F64 {
   gap = Wide { head: value / @unit() }.minus(@center)
   step = gap / F64(@count)
   growth = between_groups(gap * gap, @count - 1, 1)
-  proof update_stays_bounded(@center, @squares, @cubes, @count, value / @unit())
+  proof update_stays_bounded(@center, @carry, @squares, @cubes, @count, value / @unit())
   @cubes = @cubes.plus(growth * step * F64(@count - 2) - 3.0 * step * @squares.head)
   @squares = @squares.grown_by(growth)
-  @center = @center.plus(step)
+  shift = step + @carry
+  @carry = @center.left_out_of_plus(shift)
+  @center = @center.plus(shift)
   gap
 }
 
 // A merge starts from the summary with more measurements, whose mean has less far to move. The
 // other fields break a tie, so that it rounds the same way whichever is merged into the other.
-internal fn Summary.order(self) -> (Int, u64, u64, (u64, u64), (u64, u64), (u64, u64)) {
-  (@count, @lowest.bits(), @highest.bits(), @center.bits(), @squares.bits(), @cubes.bits())
+internal fn Summary.order(self) -> (Int, u64, u64, (u64, u64), (u64, u64), (u64, u64), u64) {
+  (
+    @count,
+    @lowest.bits(),
+    @highest.bits(),
+    @center.bits(),
+    @squares.bits(),
+    @cubes.bits(),
+    @carry.bits(),
+  )
 }
 
 // This is Chan, Golub and LeVeque's pairwise update, with Terriberry's term for the cubes. The
-// smaller summary's sums lose their tails, but that's only once each time that its count doubles.
+// smaller summary loses its carry and the tails of its sums, but that's only once each time that
+// its count doubles.
 internal fn combine(larger: Summary, smaller: Summary) -> Summary {
   require larger.count >= smaller.count >= 1, larger.count <= Int.max_value() - smaller.count
 
@@ -239,11 +255,13 @@ internal fn combine(larger: Summary, smaller: Summary) -> Summary {
   growth = between_groups(gap * gap, a.count, b.count)
   imbalance = F64(a.count) * b.squares.head - F64(b.count) * a.squares.head
   cubes_growth = growth * step * F64(a.count - b.count) + 3.0 * step * imbalance
+  shift = step * F64(b.count) + a.carry
   proof combine_stays_bounded(a, b)
   Summary {
     ..a,
     count,
-    center: a.center.plus(step * F64(b.count)),
+    center: a.center.plus(shift),
+    carry: a.center.left_out_of_plus(shift),
     squares: a.squares.grown_by(b.squares.head + growth),
     cubes: a.cubes.plus(b.cubes.head + cubes_growth),
   }
@@ -277,6 +295,7 @@ fn Summary.widen(edit self, lowest: F64, highest: F64) {
     is_no_larger(@center, old @center)
       and is_no_larger(@squares, old @squares)
       and is_no_larger(@cubes, old @cubes)
+      and @carry.abs() <= (old @carry).abs()
   }
 
   if @lowest <= lowest and highest <= @highest { return }
@@ -291,6 +310,7 @@ fn Summary.widen(edit self, lowest: F64, highest: F64) {
   proof shrinks(@squares, ratio)
   proof shrinks(@cubes, ratio)
   @center = @center.times(ratio)
+  @carry *= ratio
   @squares = @squares.times(ratio).times(ratio)
   @cubes = @cubes.times(ratio).times(ratio).times(ratio)
 }
@@ -343,8 +363,8 @@ fn Summary.center_in(self, unit: F64) -> Wide {
   @center.times(@unit() / unit)
 }
 
-// What a summary is written as. Only the tails, which older summaries lack, may be left out, so
-// that other data isn't read as an empty one.
+// What a summary is written as. Only the tails and the carry, which older summaries lack, may be
+// left out, so that other data isn't read as an empty one.
 pub data Written {
   count: Count,
   lowest: F64,
@@ -353,6 +373,7 @@ pub data Written {
   squares: F64,
   cubes: F64,
   tails: (F64, F64) = (0.0, 0.0),  // Those of the squares and the cubes.
+  carry: F64 = 0.0,
 }
 
 pub Summary is Json, Bytes
@@ -367,13 +388,14 @@ pub Summary is StandIn {
       squares: @squares.head,
       cubes: @cubes.head,
       tails: (@squares.tail, @cubes.tail),
+      carry: @carry,
     }
   }
 
   rejection = "must be a summary that some measurements could have"
 
   fn from_stand_in(take written: Written) -> Summary? {
-    Written { count, lowest, highest, center, squares, cubes, tails } = written
+    Written { count, lowest, highest, center, squares, cubes, tails, carry } = written
     if not (lowest.is_finite() and highest.is_finite() and lowest <= highest and squares >= 0.0) {
       return none
     }
@@ -390,6 +412,7 @@ pub Summary is StandIn {
       center: Wide { head: center.0, tail: center.1 },
       squares: Wide { head: squares, tail: tails.0 },
       cubes: Wide { head: cubes, tail: tails.1 },
+      carry,
     }
   }
 }
@@ -407,13 +430,14 @@ fn Written.is_plausible(self) -> Bool {
   (head, tail) = @center
   if not (@squares + @tails.0 == @squares and @cubes + @tails.1 == @cubes) { return false }
   if @lowest == @highest {
-    return head == low and tail == 0.0 and @squares == 0.0 and @cubes == 0.0
+    return head == low and tail == 0.0 and @carry == 0.0 and @squares == 0.0 and @cubes == 0.0
   }
 
   width = high - low
   @count >= 2
     and low <= head <= high
     and head + tail == head
+    and @carry.abs() <= width * F64.epsilon()
     and width * width / 4.0 <= @squares <= F64(@count) * width * width / 2.0
     and @cubes.abs() <= 2.0 * width * @squares
 }
@@ -435,6 +459,8 @@ internal spec fn Summary.ends(self) -> [F64] {
 internal spec fn is_bounded_mean(center: Wide, count: Count) -> Bool {
   center.head.abs() <= 2.0 + F64(count) * 5e-14 and center.tail.abs() <= 1e-14
 }
+
+internal spec fn is_bounded_carry(carry: F64) -> Bool { carry.abs() <= 2e-15 }
 
 // How much of each sum there may be for each measurement.
 internal const squares_limit = 1e15

@@ -87,16 +87,28 @@ proof fn limits_grow(count: Count) {
   }
 }
 
+spec fn moves_in_bounds(center: Wide, shift: F64, count: Count) -> Bool {
+  is_bounded_mean(center.plus(shift), count) and is_bounded_carry(center.left_out_of_plus(shift))
+}
+
 // This and the next lemma repeat the formulas of `update` and `combine`, and have to follow them.
 // Here the count already includes the new value.
-proof fn update_stays_bounded(center: Wide, squares: Wide, cubes: Wide, count: Count, value: F64) {
+proof fn update_stays_bounded(
+  center: Wide,
+  carry: F64,
+  squares: Wide,
+  cubes: Wide,
+  count: Count,
+  value: F64,
+) {
   require count >= 1, value.abs() <= 2.0
   require if count == 1 {
-    center == Wide {} and squares == Wide {} and cubes == Wide {}
+    center == Wide {} and carry == 0.0 and squares == Wide {} and cubes == Wide {}
   }
 
   require if 2 <= count <= proved_count {
     is_bounded_mean(center, count - 1)
+      and is_bounded_carry(carry)
       and is_bounded_sum(squares, squares_limit, count - 1)
       and is_bounded_sum(cubes, cubes_limit, count - 1)
   }
@@ -107,7 +119,7 @@ proof fn update_stays_bounded(center: Wide, squares: Wide, cubes: Wide, count: C
   spec cubes_growth = growth * step * F64(count - 2) - 3.0 * step * squares.head
 
   claim if count <= proved_count { gap.abs() <= 5.1 }
-  claim if count <= proved_count { is_bounded_mean(center.plus(step), count) }
+  claim if count <= proved_count { moves_in_bounds(center, step + carry, count) }
   claim if count <= proved_count {
     is_bounded_sum(squares.grown_by(growth), squares_limit, count)
   }
@@ -119,7 +131,7 @@ proof fn update_stays_bounded(center: Wide, squares: Wide, cubes: Wide, count: C
   } else if count <= proved_count {
     prove gap.abs() <= 5.1 and step.abs() <= 5.2 and growth.abs() <= 4e14
     prove cubes_growth.abs() <= 1e31
-    means_join(center, Wide { head: value }, count - 1, 1)
+    means_join(center, carry, Wide { head: value }, count - 1, 1)
     squares_add(squares, Wide {}, growth, count - 1, 1)
     cubes_add(cubes, Wide {}, cubes_growth, count - 1, 1)
   }
@@ -135,7 +147,10 @@ proof fn combine_stays_bounded(a: Summary, b: Summary) {
   spec imbalance = F64(a.count) * b.squares.head - F64(b.count) * a.squares.head
   spec cubes_growth = growth * step * F64(a.count - b.count) + 3.0 * step * imbalance
 
-  claim if count <= proved_count { is_bounded_mean(a.center.plus(step * F64(b.count)), count) }
+  claim if count <= proved_count {
+    moves_in_bounds(a.center, step * F64(b.count) + a.carry, count)
+  }
+
   claim if count <= proved_count {
     is_bounded_sum(a.squares.grown_by(b.squares.head + growth), squares_limit, count)
   }
@@ -148,7 +163,7 @@ proof fn combine_stays_bounded(a: Summary, b: Summary) {
     prove gap.abs() <= 5.1 and step.abs() <= 5.2 and growth.abs() <= 4e14
     prove (3.0 * step * imbalance).abs() <= 1e31
     prove (growth * step * F64(a.count - b.count)).abs() <= 1e30
-    means_join(a.center, b.center, a.count, b.count)
+    means_join(a.center, a.carry, b.center, a.count, b.count)
     squares_add(a.squares, b.squares, growth, a.count, b.count)
     cubes_add(a.cubes, b.cubes, cubes_growth, a.count, b.count)
   }
@@ -163,14 +178,14 @@ proof fn means_are_close(a: Wide, b: Wide, a_count: Count, b_count: Count) {
 }
 
 // In these three, the first claim has the form that a merge uses, and the second an update.
-proof fn means_join(a: Wide, b: Wide, a_count: Count, b_count: Count) {
+proof fn means_join(a: Wide, carry: F64, b: Wide, a_count: Count, b_count: Count) {
   require a_count >= b_count >= 1, a_count + b_count <= proved_count
-  require is_bounded_mean(a, a_count), is_bounded_mean(b, b_count)
+  require is_bounded_mean(a, a_count), is_bounded_carry(carry), is_bounded_mean(b, b_count)
 
   spec count = a_count + b_count
 
-  claim is_bounded_mean(a.plus(b.minus(a) / F64(count) * F64(b_count)), count)
-  claim if b_count == 1 { is_bounded_mean(a.plus(b.minus(a) / F64(count)), count) }
+  claim moves_in_bounds(a, b.minus(a) / F64(count) * F64(b_count) + carry, count)
+  claim if b_count == 1 { moves_in_bounds(a, b.minus(a) / F64(count) + carry, count) }
 }
 
 proof fn squares_add(a: Wide, b: Wide, gain: F64, a_count: Count, b_count: Count) {

@@ -7,12 +7,16 @@
 // The number is head + tail, and head is the nearest F64 to it.
 pub data Wide { head: F64 = 0.0, tail: F64 = 0.0 }
 
-pub fn Wide.plus(self, step: F64) -> Wide {
-  // This is Knuth's two-sum, which recovers what the addition rounded off. Don't simplify it.
-  rest = @tail + step
-  head = @head + rest
-  added = head - @head
-  Wide { head, tail: (@head - (head - added)) + (rest - added) }
+pub fn Wide.plus(self, step: F64) -> Wide { exact_sum(@head, @tail + step) }
+
+// Returns exactly what `plus` leaves out of its answer.
+pub fn Wide.left_out_of_plus(self, step: F64) -> F64 { exact_sum(@tail, step).tail }
+
+// This is Knuth's two-sum, which recovers what the addition rounded off. Don't simplify it.
+fn exact_sum(a: F64, b: F64) -> Wide {
+  head = a + b
+  added = head - a
+  Wide { head, tail: (a - (head - added)) + (b - added) }
 }
 
 // Adds a term that isn't negative, and so never lowers the head.

@@ -8,8 +8,10 @@ import ./streams { Scatter, Shape, stream, zip }
 // Summaries outlive the programs that wrote them, so these have to stay readable.
 const one_and_three = `{"count":2,"lowest":1,"highest":3,"center":[1,0],"squares":0.5,"cubes":0}`
 const with_tails = one_and_three.replace("}", `,"tails":[0,0]}`)
+const with_carry = with_tails.replace("}", `,"carry":0}`)
 
-expect json.encode(summarize([1.0, 3.0])) == with_tails
+expect json.encode(summarize([1.0, 3.0])) == with_carry
+expect json.decode<Summary>(with_tails) == summarize([1.0, 3.0])
 expect json.decode<Summary>(one_and_three).variance(:sample) == 2.0
 
 test "pairs that were written with no tails are read" {

@@ -15,6 +15,7 @@ data Fields is Json, Bytes {
   squares: F64,
   cubes: F64,
   tails: (F64, F64) = (0.0, 0.0),
+  carry: F64 = 0.0,
 }
 
 data PairFields is Json, Bytes { x: Fields, y: Fields, products: F64, products_tail: F64 = 0.0 }
@@ -82,6 +83,14 @@ test "a sum's tail is read only if it's too small to change the sum" {
   expect are_read(PairFields { x: four, y: four, products: 1.0, products_tail: tail }) == is_small
 }
 
+test "the mean's carry is read only if it's tiny beside the range" {
+  // The range is half as wide as the unit.
+  four = fields_of(summarize([1.0, 1.0, 1.5, 1.5]))
+  sign = each(1.0, -1.0)
+  expect is_read(Fields { ..four, carry: sign * 0.5 * F64.epsilon() })
+  expect not is_read(Fields { ..four, carry: sign * next_up(0.5 * F64.epsilon()) })
+}
+
 test "equal values must have that value as their mean, and no spread or skew" {
   equal = fields_of(summarize(List.filled(each(1, 2, 5), 1.5)))
   expect is_read(equal)
@@ -90,6 +99,7 @@ test "equal values must have that value as their mean, and no spread or skew" {
       Fields { ..equal, center: (next_up(1.5), 0.0) },
       Fields { ..equal, center: (next_down(1.5), 0.0) },
       Fields { ..equal, center: (1.5, 1e-300) },
+      Fields { ..equal, carry: 1e-300 },
       Fields { ..equal, squares: 1e-300 },
       Fields { ..equal, cubes: 1e-300 },
       Fields { ..equal, cubes: -1e-300 },
@@ -98,7 +108,7 @@ test "equal values must have that value as their mean, and no spread or skew" {
   )
 }
 
-// Returns the fields with each of their eight floats replaced in turn.
+// Returns the fields with each of their nine floats replaced in turn.
 fn with_one_replaced(fields: Fields, value: F64) -> List<Fields> {
   [
     Fields { ..fields, lowest: value },
@@ -109,6 +119,7 @@ fn with_one_replaced(fields: Fields, value: F64) -> List<Fields> {
     Fields { ..fields, cubes: value },
     Fields { ..fields, tails: (value, fields.tails.1) },
     Fields { ..fields, tails: (fields.tails.0, value) },
+    Fields { ..fields, carry: value },
   ]
 }
 

@@ -19,8 +19,8 @@ expect has_fixed_size(FadingPairSummary(1.0).x)
 test "a written summary is short, however many measurements it stands for" (scatter: Scatter) {
   var pairs = summarize_points(scatter.points())
   for _ in 0..57 {
-    expect bytes.encode(pairs.x).size <= 110 and json.encode(pairs.x).size <= 300
-    expect bytes.encode(pairs).size <= 250 and json.encode(pairs).size <= 700
+    expect bytes.encode(pairs.x).size <= 110 and json.encode(pairs.x).size <= 330
+    expect bytes.encode(pairs).size <= 250 and json.encode(pairs).size <= 750
     pairs = merged_pairs(pairs, pairs)
   }
 }

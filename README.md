@@ -218,6 +218,6 @@ Constant time isn't proved, but `add` and `merge` have no loops.
 - Skewness and the line are never `:no_spread` if the values (for a line, the x values) of the last 500 half-lives aren't all equal. They always are if those of the last 513 are all equal.
 - A skewness is within 0.001 of its scale, or is withheld, and is only withheld if its natural size is over a million times its scale. The tests draw readings whose cubes cancel, and shuffle, cut, merge, write and read them. Otherwise, a statistic is `:too_large` only when it or its rounding overflows.
 - A summary of real measurements reads back exactly, one that's outside the limits is refused, and neither kind is read as the other.
-- A written `FadingSummary` is at most 250 bytes, or 700 as JSON, and a `FadingPairSummary` at most 560, or 1,500.
+- A written `FadingSummary` is at most 220 bytes, or 650 as JSON, and a `FadingPairSummary` at most 500, or 1,400.
 
 Constant time isn't proved. Only the remainder of a time over the half-life takes a varying number of steps, which an F64's range limits.

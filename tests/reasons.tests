@@ -1,0 +1,34 @@
+// What a statistic with no answer says has to be true. The numbered examples are their owner's.
+
+import runstats { FadingPairSummary, NoAnswer }
+import ./checks { summarize_points }
+import ./streams { zip }
+
+const no_spread = "undefined, as the measurements (for a line, the x values) are all equal, "
+  + "or in a fading summary the recent ones are"
+
+const too_large = "too large for an F64, or lost in rounding"
+
+expect "{NoAnswer.too_large}" == too_large
+
+test "6: a line is lost after a long silence, and the reason says why" {
+  points = zip([0.0, 1.0, 600.0], [1.0, 2.0, 5.0])
+  pairs = FadingPairSummary.of(1.0, points, p => p.x, p => p.y, p => p.x)
+  expect ("{pairs.slope()}" catch reason { "{reason}" }) == no_spread
+}
+
+test "6: a plain summary gives the same words" {
+  pairs = summarize_points(zip([3.0, 3.0], [1.0, 5.0]))
+  expect ("{pairs.slope()}" catch reason { "{reason}" }) == no_spread
+}
+
+test "6: a covariance of 0 is given, or said to be lost in rounding" {
+  xs = [1e200, 1e200, 2e200, 2e200, 4e200, 4e200]
+  pairs = summarize_points(zip(xs, [1e200, 3e200, 1e200, 3e200, 1e200, 3e200]))
+  covariance = pairs.covariance(:population) catch reason {
+    expect "{reason}" == too_large
+    return
+  }
+
+  expect covariance == 0.0
+}

@@ -165,13 +165,19 @@ pub fn check_close(statistic: fn() -> F64 fails NoAnswer, exact: F64, error: F64
   expected = saturated(exact)
   allowed = error + max(expected.abs() * F64.epsilon(), 5e-324)
   actual = statistic() catch reason {
-    expect reason == :too_large
+    check_too_large(reason, exact)
     expect expected.abs() >= F64.max_value() - allowed
     return
   }
 
   expect actual.is_finite()
   expect actual.is_near(expected, allowed)
+}
+
+// If the exact answer fits in an F64, the words have to give the other cause.
+pub fn check_too_large(reason: NoAnswer, exact: F64) {
+  expect reason == :too_large
+  if exact.is_finite() { expect "{reason}".contains("rounding") }
 }
 
 // Brings an infinity in to the largest F64, so that it can be compared within a tolerance.

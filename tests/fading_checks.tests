@@ -2,7 +2,9 @@
 
 import big { Integer }
 import runstats { FadingPairSummary, FadingSummary, NoAnswer }
-import ./checks { check_close, check_height, intercept_error, parts, saturated, tolerance }
+import ./checks {
+  check_close, check_height, check_too_large, intercept_error, parts, saturated, tolerance,
+}
 import ./streams { Timed }
 import ./textbook { Column }
 
@@ -159,7 +161,10 @@ fn check_skewness(summary: FadingSummary, column: Column) {
   exact = column.skewness(:population)
   scale = max(1.0, saturated(exact).abs())
   if column.skewness_bound(1_000_000) > scale {
-    _ = summary.skewness() catch :too_large { return }
+    _ = summary.skewness() catch reason {
+      check_too_large(reason, exact)
+      return
+    }
   }
 
   check_close(() => summary.skewness(), exact, min(column.skewness_bound(parts), 0.001 * scale))
@@ -173,11 +178,15 @@ fn is_defined(statistic: fn() -> F64 fails NoAnswer, stream: Weighed, half: Half
     return false
   }
 
-  if half.is_stuck {
-    expect statistic() fails :no_spread
-    return false
+  if half.is_stuck { expect statistic() fails :no_spread }
+
+  _ = statistic() catch reason {
+    if reason != :no_spread { return true }
+
+    // If older values differ, the words mustn't just say that they're all equal.
+    if not half.column.is_constant() { expect "{reason}".contains("recent") }
+    return half.has_recent_spread
   }
 
-  _ = statistic() catch reason { return half.has_recent_spread or reason != :no_spread }
   true
 }

@@ -4,11 +4,11 @@
 None.
 
 ## Rules that must always hold
-1. I get the answers that the textbook two-pass formulas give, up to rounding, even if my values are huge, tiny, or large and close together, and however long the stream.
+1. I get the answers that the textbook two-pass formulas give, up to rounding, even if my values are huge, tiny, or large and close together, and however long the stream. The error doesn't grow with the stream, for heights or anything else.
 2. Merging two summaries gives me the statistics of both streams, whichever I merge into the other.
 3. Merging with an empty summary changes nothing.
 4. A variance is never negative.
-5. If a statistic is undefined, I'm told so, and never handed a NaN, an infinity or a made-up number.
+5. If a statistic has no answer, I'm told why, in words that are true, and never handed a NaN, an infinity or a made-up number.
 6. A NaN or an infinity is refused, and leaves my summary as it was.
 7. A summary never grows, and an update takes constant time, however long the stream.
 8. A summary of real measurements that I write reads back exactly, and one that's outside README.md's limits is refused.
@@ -20,6 +20,7 @@ None.
 14. Asking for the line's height never changes my summary. In a fading one, the x that I ask about isn't a time, and fades nothing.
 15. The line has a height at every finite x if the slope is defined, and otherwise at none, for the slope's reason. An x that isn't finite is refused, whether or not there's a line.
 16. I'm never handed a fading skewness that's only rounding, in whatever order my measurements arrive, and however they're split, merged, written and read back. It's right to within 0.001 of its scale, or else `:too_large`, and is only withheld like that if its natural size is over a million times its scale. For a summary from an earlier version, rule 13 comes first.
+17. There's no new reason for having no answer, as my programs match on the ones that there are.
 
 Rules 1 to 8 hold of fading summaries too, with weighted averages in the formulas. There, rule 3 is about an empty summary with the same half-life, and rule 6 covers times as well as values.
 

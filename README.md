@@ -55,7 +55,7 @@ A `form` is `:population` or `:sample`. There's no default, since other librarie
 | `slope()`, `intercept()` | 2, with different x values | The line is y = slope * x + intercept. |
 | `height_at(x)` | 2, with different x values | The line's y at any finite x, inside or outside the measured range. |
 
-A statistic with no value fails with a `NoAnswer`: `:too_few`, `:no_spread` if the values (for a line, the x values) are all equal, or `:too_large` if it doesn't fit in an F64.
+A statistic with no value fails with a `NoAnswer`: `:too_few`, `:no_spread` if the values (for a line, the x values) are all equal, or in a fading summary the recent ones are, or `:too_large` if it doesn't fit in an F64 or is lost in rounding.
 
 A summary that can't take something in fails with a `Refusal`, and stays as it was: `:not_finite` for a NaN or an infinity, `:not_finite_at(index)` for one in a batch, or `:too_many` if the count would pass 2^63 - 1.
 
@@ -74,7 +74,7 @@ Both plain types can be written as JSON or bytes. A written summary has its coun
 
 There's no such room if the values are all equal: the mean must be that value, and the carry, variance, third moment and covariance must be 0. An empty summary must be all zeros.
 
-A summary that's within every limit is read, even if it was made up, or damaged, or no stream has that exact mix of statistics. There's no checksum or signature, so get summaries by a route that you trust. If an impossible one is added to or merged, the result can be outside the limits, and is then refused when it's read back.
+A summary that's within every limit is read, even if it was made up, or damaged, or no stream has that exact mix of statistics. There's no checksum or signature, as guarding against damage is the job of whatever carries or stores a summary. So get summaries by a route that you trust. If an impossible one is added to or merged, the result can be outside the limits, and is then refused when it's read back.
 
 The extra digits of the sums are in `tails` and `products_tail`, and the mean's last ones are in `carry`. A summary from an earlier version may lack those fields. It's read as it was, with any error that it already had. An earlier version skips the fields that it doesn't know in JSON, but refuses bytes that have them, so upgrade the readers of bytes before the writers.
 

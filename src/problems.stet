@@ -39,16 +39,18 @@ pub HalfLifeRefusal is Shown {
 // Why a statistic has no value.
 pub type NoAnswer =
   | too_few  // It's undefined until there are more measurements.
-  // It's undefined because the measurements are all the same (for a line, the x values).
+  // It's undefined because the measurements are all the same (for a line, the x values). In a
+  // fading summary, it's enough that the recent ones are.
   | no_spread
-  | too_large  // It's defined, but beyond the range of an F64.
+  | too_large  // It's defined, but beyond the range of an F64, or lost in rounding.
 
 pub NoAnswer is Shown {
   fn text(self) -> Text {
     match self {
       :too_few => "undefined, as there are too few measurements"
-      :no_spread => "undefined, as the measurements (for a line, the x values) are all equal"
-      :too_large => "too large for an F64"
+      :no_spread => "undefined, as the measurements (for a line, the x values) are all equal, "
+        + "or in a fading summary the recent ones are"
+      :too_large => "too large for an F64, or lost in rounding"
     }
   }
 }

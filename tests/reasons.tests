@@ -25,10 +25,6 @@ test "6: a plain summary gives the same words" {
 test "6: a covariance of 0 is given, or said to be lost in rounding" {
   xs = [1e200, 1e200, 2e200, 2e200, 4e200, 4e200]
   pairs = summarize_points(zip(xs, [1e200, 3e200, 1e200, 3e200, 1e200, 3e200]))
-  covariance = pairs.covariance(:population) catch reason {
-    expect "{reason}" == too_large
-    return
-  }
-
-  expect covariance == 0.0
+  answer = "{pairs.covariance(:population).abs()}" catch reason { "{reason}" }
+  expect answer == "0" or answer == too_large
 }

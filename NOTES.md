@@ -19,7 +19,7 @@ None.
 13. Summaries that I've already written, as JSON or bytes, stay readable, and give the answers that they gave. They're taken at their word, as digits that they've lost can't be got back.
 14. Asking for the line's height never changes my summary. In a fading one, the x that I ask about isn't a time, and fades nothing.
 15. The line has a height at every finite x if the slope is defined, and otherwise at none, for the slope's reason. An x that isn't finite is refused, whether or not there's a line.
-16. I'm never handed a fading skewness that's only rounding, in whatever order my measurements arrive, and however they're split, merged, written and read back. It's right to within 0.001 of its scale, or else `:too_large`, and is only withheld like that if its natural size is over a million times its scale. For a summary from an earlier version, rule 13 comes first.
+16. I'm never handed a fading skewness that's only rounding, in whatever order my measurements arrive, and however they're split, merged, written and read back. It's right to within 0.001 of its scale, or else `:too_large`, and is only withheld like that if its natural size is over a million times its scale, or it doesn't fit in an F64. For a summary from an earlier version, rule 13 comes first.
 17. There's no new reason for having no answer, as my programs match on the ones that there are.
 
 Rules 1 to 8 hold of fading summaries too, with weighted averages in the formulas. There, rule 3 is about an empty summary with the same half-life, and rule 6 covers times as well as values.

@@ -135,7 +135,7 @@ A measurement that's up to 500 half-lives old always has its full weight. An old
 
 Allow the same rounding as for a plain summary: 1e-13 of the statistic's natural size, with weighted averages, and 1e-13 of the total weight. That doesn't grow with the stream, or with the size of the times. A wild reading adds to the natural size only by its weight, so its rounding fades with it.
 
-A skewness is also right to within 0.001 of its *scale*, which is the larger of 1 and the exact answer's size. Otherwise it's `:too_large`. That can only happen if its natural size is over a million times its scale, which takes faint old readings whose cubes dwarf the variance and cancel each other. For example, while a sensor is stuck on one value, the natural size doubles every two half-lives. If its last swings were symmetric, the skewness is withheld after about 50 half-lives, until the sensor moves again. If they weren't, the skewness really is huge, and is given.
+A skewness is also right to within 0.001 of its *scale*, which is the larger of 1 and the exact answer's size. Otherwise it's `:too_large`. If it fits in an F64, that can only happen if its natural size is over a million times its scale, which takes faint old readings whose cubes dwarf the variance and cancel each other. For example, while a sensor is stuck on one value, the natural size doubles every two half-lives. If its last swings were symmetric, the skewness is withheld after about 50 half-lives, until the sensor moves again. If they weren't, the skewness really is huge, and is given.
 
 Each weight is worked out once, and from then on only halved. The sums keep 120 binary digits, and each has its own exponent. That takes longer than a plain update: up to about a microsecond for a pair.
 

@@ -103,6 +103,16 @@ test "4: the skewness is back as soon as the sensor moves" {
   expect summary.skewness().is_near(-1.154700538, 1e-9)
 }
 
+test "a real skewness is given for as long as it fits in an F64" {
+  // The skewness is the square root of how many times the recent pair outweighs the wild reading.
+  var summary = starting_with([1e300])
+  summary.add_all([-1e-300, 1e-300], value => value, _ => 2045.0)
+  expect (summary.skewness() / 1.0.ldexp(1023)).is_near(1.0, 1e-13)
+
+  summary.add_all([-1e-300, 1e-300], value => value, _ => 2049.0)
+  expect summary.skewness() fails :too_large
+}
+
 // How closely the cubes of the old readings cancel.
 type Balance =
   | exact   // Each has a mirror image at the same time.

@@ -1,12 +1,12 @@
 // Writes fading summaries, and reads them back.
 
-import bytes
+import bytes { Bytes }
 import codec
-import json
+import json { Json }
 import runstats { FadingPairSummary, FadingSummary, PairSummary, Summary }
-import ./checks { summarize_points }
+import ./checks { merged, summarize, summarize_points }
 import ./fading_checks { check_fading_pairs, fade_pairs, merged_fading, merged_fading_pairs }
-import ./fading_pair_summary { third_case }
+import ./fading_pair_summary { third_case, uneven_pairs }
 import ./fading_summary { check_first_case, fade, first_case }
 import ./streams { History, Point, Shape, Timed, shuffled, stream }
 
@@ -61,6 +61,20 @@ test "pairs on an exact line read back, though rounding may take their correlati
   gap = each(0.0, 0.1)
   line = List.filled_by(xs.size, i => Timed { x: xs[i], y: factor * xs[i], time: gap * F64(i) })
   check_reads_back(fade_pairs(3.0, line))
+}
+
+data Shop is Json, Bytes { name: Text, sales: Summary, trends: List<FadingPairSummary> }
+
+test "summaries read back exactly from inside a caller's own record" {
+  sales = summarize([1.0, 2.0, 6.0])
+  shop = Shop {
+    name: "north",
+    sales: merged(sales, sales),
+    trends: [fade_pairs(2.0, uneven_pairs), FadingPairSummary(2.0)],
+  }
+
+  expect json.decode<Shop>(json.encode(shop)) == shop
+  expect bytes.try_decode<Shop>(bytes.encode(shop)) == shop
 }
 
 test "8: a fading summary is never read as a plain one, nor the reverse" {

@@ -15,6 +15,19 @@ test "3: the line is weighted by time, which is apart from x" {
   expect pairs.slope() == 8.0 and pairs.intercept() == -4.0
 }
 
+// With a half-life of 2, these times aren't whole half-lives apart.
+pub const uneven_pairs: List<Timed> = [at(0.0, 0.0, 1.0), at(1.0, 1.0, 4.0), at(3.0, 3.0, 2.0)]
+
+test "a weight also falls within a half-life" {
+  pairs = fade_pairs(2.0, uneven_pairs)
+  expect pairs.total_weight().is_near(1.853553391, 5e-10)
+  expect pairs.y.mean().is_near(2.348760717, 5e-10)
+  expect pairs.y.variance().is_near(1.148118106, 5e-10)
+  expect pairs.y.skewness().is_near(0.5881889511, 5e-11)
+  expect pairs.slope().is_near(-0.07632548486, 5e-12)
+  expect pairs.height_at(4.0).is_near(2.187581519, 5e-10)
+}
+
 test "4: six hours of drift show after a steady month" {
   var fading = FadingPairSummary(1.0), plain = PairSummary()
   for minute in 0..=43_200 {

@@ -1,5 +1,6 @@
 // Worked examples of fading summaries. The numbered ones are their owner's.
 
+import json
 import runstats { FadingSummary, HalfLifeRefusal, Refusal }
 
 // Each reading is a value and its time.
@@ -105,4 +106,12 @@ test "a sensor that's been stuck for over 500 half-lives has no made-up skewness
   // A late reading that's 500 half-lives old brings the spread back.
   summary.add(22.0, summary.latest_time() - 500.0)
   expect summary.skewness() > 1e70
+}
+
+test "a time that's far in the future makes later arrivals old, but they stay in the range" {
+  summary = fade(1.0, [(5.0, 1e6), (19.0, 10.0), (21.0, 11.0)])
+  expect summary.count == 3 and summary.latest_time() == 1e6 and summary.total_weight() == 1.0
+  expect summary.mean() == 5.0 and summary.variance() == 0.0
+  expect summary.skewness() fails :no_spread
+  expect json.encode(summary).contains(`"lowest":5,"highest":21,`)
 }

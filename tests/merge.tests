@@ -1,6 +1,6 @@
 import runstats { Summary }
-import ./checks { check_summary, merged, summarize }
-import ./streams { Length, Shape, stream }
+import ./checks { check_summary, merged, summarize, summarize_points }
+import ./streams { Length, Shape, stream, zip }
 
 data Source { shape: Shape, length: Length, seed: u64 }
 
@@ -82,4 +82,23 @@ test "one measurement still counts beside 2^62 others" {
   expect both.mean() == F64.max_value()
   expect (both.standard_deviation(:population) / F64.max_value()).is_near(1.0.ldexp(-30), 1e-24)
   expect both.skewness(:population).is_near(-(1.0.ldexp(31)), 1e-5)
+}
+
+test "a summary can be merged into itself" {
+  var summary = summarize([1.0, 2.0, 6.0])
+  summary.merge(summary)
+  expect summary.count == 6 and summary.mean() == 3.0
+  expect summary.variance(:population).is_near(14.0 / 3.0, 1e-14)
+  expect summary.variance(:sample).is_near(5.6, 1e-14)
+  expect summary.skewness(:population).is_near(0.5951700641, 5e-11)
+  expect summary.skewness(:sample).is_near(0.8149701742, 5e-11)
+}
+
+test "half of a summary of pairs can be merged into another summary, and the pairs don't change" {
+  pairs = summarize_points(zip([1.0, 2.0, 3.0], [2.0, 4.0, 9.0]))
+  var summary = summarize([5.0])
+  summary.merge(pairs.y)
+  expect summary.count == 4 and summary.mean() == 5.0
+  expect summary.variance(:population).is_near(6.5, 1e-14)
+  expect pairs.count() == 3 and pairs.slope().is_near(3.5, 1e-14)
 }

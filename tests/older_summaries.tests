@@ -11,9 +11,9 @@ import ./fading_skewness { check_zero_or_withheld }
 import ./streams { Timed, zip }
 
 // One summary, as JSON and as bytes.
-data Saved { text: Text, hex: Text }
+pub data Saved { text: Text, hex: Text }
 
-fn Saved.bytes(self) -> List<u8> { codec.from_hex(@hex) else panic("it's hex") }
+pub fn Saved.bytes(self) -> List<u8> { codec.from_hex(@hex) else panic("it's hex") }
 
 fn Saved.fading(self) -> FadingSummary {
   summary = json.decode<FadingSummary>(@text)

@@ -1,6 +1,6 @@
 // What a statistic with no answer says has to be true. The numbered examples are their owner's.
 
-import runstats { FadingPairSummary, NoAnswer }
+import runstats { FadingPairSummary, HalfLifeRefusal, NoAnswer, Refusal }
 import ./checks { summarize_points }
 import ./streams { zip }
 
@@ -10,6 +10,12 @@ const no_spread = "undefined, as the measurements (for a line, the x values) are
 const too_large = "too large for an F64, or lost in rounding"
 
 expect "{NoAnswer.too_large}" == too_large
+expect "{NoAnswer.too_few}" == "undefined, as there are too few measurements"
+expect "{Refusal.not_finite}" == "the measurement isn't a finite number"
+expect "{Refusal.too_many}" == "a summary can't count more than 9223372036854775807 measurements"
+
+expect "{HalfLifeRefusal.different_half_lives}"
+  == "summaries with different half-lives can't be merged"
 
 test "6: a line is lost after a long silence, and the reason says why" {
   points = zip([0.0, 1.0, 600.0], [1.0, 2.0, 5.0])

@@ -3,11 +3,10 @@
 import bytes
 import json
 import runstats { FadingPairSummary, PairSummary }
-import ./checks { summarize_points }
-import ./fading_checks { fade_pairs }
-import ./fading_pair_summary { uneven_pairs }
-import ./older_summaries { Saved }
-import ./streams { zip }
+import ./helpers/examples { uneven_pairs }
+import ./helpers/formats { Saved }
+import ./helpers/streams { zip }
+import ./helpers/summaries { fade_pairs, summarize_points }
 
 const pairs_with_a_carry = Saved {
   text: `{"x":{"count":4,"lowest":0.1,"highest":2,"center":[0.7,5.551115123125783e-17],`

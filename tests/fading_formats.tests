@@ -4,11 +4,12 @@ import bytes { Bytes }
 import codec
 import json { Json }
 import runstats { FadingPairSummary, FadingSummary, PairSummary, Summary }
-import ./checks { merged, summarize, summarize_points }
-import ./fading_checks { check_fading_pairs, fade_pairs, merged_fading, merged_fading_pairs }
-import ./fading_pair_summary { third_case, uneven_pairs }
-import ./fading_summary { check_first_case, fade, first_case }
-import ./streams { History, Point, Shape, Timed, shuffled, stream }
+import ./helpers/examples { check_falling_values, falling_values, rising_pairs, uneven_pairs }
+import ./helpers/fading_checks { check_fading_pairs }
+import ./helpers/streams { History, Point, Shape, Timed, shuffled, stream }
+import ./helpers/summaries {
+  fade, fade_pairs, merged, merged_fading, merged_fading_pairs, summarize, summarize_points,
+}
 
 fn check_reads_back(pairs: FadingPairSummary) {
   expect json.decode<FadingPairSummary>(json.encode(pairs)) == pairs
@@ -24,13 +25,13 @@ fn sent(summary: FadingSummary, as_json: Bool) -> FadingSummary {
 
 test "2: summaries that were written and read back can be merged, or added to" {
   as_json = each(true, false)
-  var earlier = sent(fade(10.0, first_case[..2]), as_json)
-  later = sent(fade(10.0, first_case[2..]), as_json)
-  check_first_case(merged_fading(earlier, later))
-  check_first_case(merged_fading(later, earlier))
+  var earlier = sent(fade(10.0, falling_values[..2]), as_json)
+  later = sent(fade(10.0, falling_values[2..]), as_json)
+  check_falling_values(merged_fading(earlier, later))
+  check_falling_values(merged_fading(later, earlier))
 
   earlier.add(0.0, 20.0)
-  check_first_case(earlier)
+  check_falling_values(earlier)
 }
 
 test "a summary reads back exactly, in any order and with a vast count" (history: History) {
@@ -79,9 +80,9 @@ test "summaries read back exactly from inside a caller's own record" {
 
 test "8: a fading summary is never read as a plain one, nor the reverse" {
   size = each(0, 1, 3)
-  fading = fade_pairs(10.0, third_case[..size])
-  plain = summarize_points(third_case[..size].map(r => Point { x: r.x, y: r.y }))
-  single = fade(10.0, first_case[..size])
+  fading = fade_pairs(10.0, rising_pairs[..size])
+  plain = summarize_points(rising_pairs[..size].map(r => Point { x: r.x, y: r.y }))
+  single = fade(10.0, falling_values[..size])
   for text in [json.encode(fading), json.encode(single)] {
     expect json.try_decode<Summary>(text) is none and json.try_decode<PairSummary>(text) is none
   }

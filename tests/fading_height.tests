@@ -1,9 +1,10 @@
 // The height of a fading summary's line. The numbered examples are their owner's.
 
 import runstats { FadingPairSummary, NoAnswer, Refusal }
-import ./fading_checks { check_fading_heights, fade_pairs, merged_fading_pairs }
-import ./fading_pair_summary { third_case }
-import ./streams { History, Point, Scatter, Shape, Timed, Timing, places_to_ask, shuffled, zip }
+import ./helpers/examples { rising_pairs }
+import ./helpers/fading_checks { check_fading_heights }
+import ./helpers/streams { History, Scatter, Shape, Timed, Timing, places_to_ask, shuffled, zip }
+import ./helpers/summaries { fade_pairs, merged_fading_pairs }
 
 // Every time is 0.
 fn line_of(xs: [F64], ys: [F64]) -> FadingPairSummary {
@@ -11,7 +12,7 @@ fn line_of(xs: [F64], ys: [F64]) -> FadingPairSummary {
 }
 
 test "3: asking about an x that's past the latest time fades nothing" {
-  pairs = fade_pairs(10.0, third_case)
+  pairs = fade_pairs(10.0, rising_pairs)
   expect pairs.height_at(2.0) == 12.0
   expect pairs.height_at(3.0) == 20.0
   expect pairs.height_at(1000.0) == 7996.0
@@ -39,7 +40,7 @@ test "5: with no line there's no height, even at an x that was measured" {
 
 test "6: an x that isn't finite is refused, whether or not there's a line" {
   pairs =
-    each(fade_pairs(10.0, third_case), FadingPairSummary(10.0), line_of([3.0, 3.0], [1.0, 5.0]))
+    each(fade_pairs(10.0, rising_pairs), FadingPairSummary(10.0), line_of([3.0, 3.0], [1.0, 5.0]))
   expect pairs.height_at(each(F64.nan(), F64.infinity(), -F64.infinity())) fails Refusal.not_finite
 }
 

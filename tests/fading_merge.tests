@@ -1,9 +1,10 @@
 // Batches and merges of fading summaries.
 
 import runstats { FadingSummary, HalfLifeRefusal, Refusal }
-import ./fading_checks { check_fading, fade_x, merged_fading }
-import ./fading_summary { check_first_case, fade, first_case }
-import ./streams { History, Length, shuffled }
+import ./helpers/examples { check_falling_values, falling_values }
+import ./helpers/fading_checks { check_fading }
+import ./helpers/streams { History, Length, shuffled }
+import ./helpers/summaries { fade, fade_x, merged_fading }
 
 data Missing {}
 
@@ -16,12 +17,12 @@ test "a batch gives what adding one at a time does" (history: History, cut: Leng
 }
 
 test "8: a batch names its first bad record, and none of it is taken in" {
-  var summary = fade(10.0, first_case)
+  var summary = fade(10.0, falling_values)
   bad = each((3.0, F64.nan()), (3.0, F64.infinity()), (F64.nan(), 50.0))
   expect summary.add_all([(1.0, 30.0), (2.0, 40.0), bad], r => r.0, r => r.1) fails :not_finite_at(
     2
   )
-  expect summary == fade(10.0, first_case) and summary.latest_time() == 20.0
+  expect summary == fade(10.0, falling_values) and summary.latest_time() == 20.0
 }
 
 test "a bad half-life is reported before a bad record" {
@@ -30,22 +31,22 @@ test "a bad half-life is reported before a bad record" {
 }
 
 test "a failure to pick a value or a time passes through, and changes nothing" {
-  var summary = fade(10.0, first_case)
+  var summary = fade(10.0, falling_values)
   rows: List<F64?> = [30.0, none]
   expect summary.add_all(rows, row => row else fail Missing {}, _ => 30.0) fails Missing {}
   expect summary.add_all(rows, _ => 1.0, row => row else fail Missing {}) fails Missing {}
-  expect summary == fade(10.0, first_case)
+  expect summary == fade(10.0, falling_values)
 }
 
 test "2: summaries with different latest times merge, either way" {
-  (earlier, later) = (fade(10.0, first_case[..2]), fade(10.0, first_case[2..]))
-  check_first_case(merged_fading(earlier, later))
-  check_first_case(merged_fading(later, earlier))
+  (earlier, later) = (fade(10.0, falling_values[..2]), fade(10.0, falling_values[2..]))
+  check_falling_values(merged_fading(earlier, later))
+  check_falling_values(merged_fading(later, earlier))
 }
 
 test "2: different half-lives are refused, even if a summary is empty" {
-  before = fade(10.0, first_case[..each(0, 3)])
-  other = fade(each(5.0, 10.0.nextafter(11.0)), first_case[..each(0, 3)])
+  before = fade(10.0, falling_values[..each(0, 3)])
+  other = fade(each(5.0, 10.0.nextafter(11.0)), falling_values[..each(0, 3)])
   var summary = copy before
   expect summary.merge(other) fails HalfLifeRefusal.different_half_lives
   expect summary == before
@@ -53,7 +54,7 @@ test "2: different half-lives are refused, even if a summary is empty" {
 
 test "2: merging with an empty summary changes nothing, even if all times are below 0" {
   start = each(0.0, -1e6)
-  summary = fade(10.0, first_case.map(((value, time)) => (value, start + time)))
+  summary = fade(10.0, falling_values.map(((value, time)) => (value, start + time)))
   expect merged_fading(summary, FadingSummary(10.0)) == summary
   expect merged_fading(FadingSummary(10.0), summary) == summary
 }
@@ -88,7 +89,7 @@ test "a count that would overflow is refused, and changes nothing" {
   expect summary.add(1.0, 2.0) fails :too_many
   expect summary.add_all([1.0], r => r, r => r) fails :too_many
   expect summary.merge(one) fails Refusal.too_many
-  expect summary.merge(fade(5.0, first_case)) fails HalfLifeRefusal.different_half_lives
+  expect summary.merge(fade(5.0, falling_values)) fails HalfLifeRefusal.different_half_lives
   summary.merge(FadingSummary(10.0))
   expect summary == before
 }

@@ -1,22 +1,17 @@
 // The numbered examples are their owner's.
 
 import runstats { FadingPairSummary, HalfLifeRefusal, PairSummary, Refusal }
-import ./fading_checks { check_fading_pairs, fade_pairs, merged_fading_pairs }
-import ./streams { History, Length, Scatter, Shape, Timed, Timing, shuffled }
-
-fn at(time: F64, x: F64, y: F64) -> Timed { Timed { x, y, time } }
-
-pub const third_case: List<Timed> = [at(0.0, 0.0, 0.0), at(10.0, 1.0, 0.0), at(20.0, 2.0, 13.0)]
+import ./helpers/examples { rising_pairs, uneven_pairs }
+import ./helpers/fading_checks { check_fading_pairs }
+import ./helpers/streams { History, Length, Scatter, Shape, Timed, Timing, pair_at, shuffled }
+import ./helpers/summaries { fade_pairs, merged_fading_pairs }
 
 test "3: the line is weighted by time, which is apart from x" {
-  pairs = fade_pairs(10.0, third_case)
+  pairs = fade_pairs(10.0, rising_pairs)
   expect pairs.x.mean() == 10.0 / 7.0 and pairs.y.mean() == 52.0 / 7.0
   expect pairs.covariance() == 208.0 / 49.0
   expect pairs.slope() == 8.0 and pairs.intercept() == -4.0
 }
-
-// With a half-life of 2, these times aren't whole half-lives apart.
-pub const uneven_pairs: List<Timed> = [at(0.0, 0.0, 1.0), at(1.0, 1.0, 4.0), at(3.0, 3.0, 2.0)]
 
 test "a weight also falls within a half-life" {
   pairs = fade_pairs(2.0, uneven_pairs)
@@ -44,7 +39,7 @@ test "4: six hours of drift show after a steady month" {
 }
 
 test "6: a long silence doesn't spoil what follows" {
-  var pairs = fade_pairs(1.0, [at(0.0, 0.0, 0.0), at(400.0, 1.0, 3.0)])
+  var pairs = fade_pairs(1.0, [pair_at(0.0, 0.0, 0.0), pair_at(400.0, 1.0, 3.0)])
   expect pairs.slope() == 3.0 and pairs.intercept().is_near(0.0, 1e-15)
 
   pairs.add(2.0, 5.0, 1e6)
@@ -59,7 +54,7 @@ test "6: a long silence doesn't spoil what follows" {
 // Here y varies far more than x does, so rounding that's relative to the slope's natural size could
 // be any number at all.
 test "while x is stuck, the slope is right until it's undefined" {
-  var pairs = fade_pairs(1.0, [at(0.0, 0.1, 0.0)])
+  var pairs = fade_pairs(1.0, [pair_at(0.0, 0.1, 0.0)])
   for step in 1..=30_000 {
     time = F64(step) * 0.37
     pairs.add(5.1, 1.0, time)
@@ -93,19 +88,19 @@ test "a line needs two pairs, with x values that differ by however little" {
 }
 
 test "if any number of a pair isn't finite, nothing is taken in" {
-  var pairs = fade_pairs(10.0, third_case)
+  var pairs = fade_pairs(10.0, rising_pairs)
   value = each(F64.nan(), F64.infinity(), -F64.infinity())
-  bad = each(at(value, 1.0, 1.0), at(30.0, value, 1.0), at(30.0, 1.0, value))
+  bad = each(pair_at(value, 1.0, 1.0), pair_at(30.0, value, 1.0), pair_at(30.0, 1.0, value))
   expect pairs.add(bad.x, bad.y, bad.time) fails :not_finite
-  batch = [at(30.0, 1.0, 1.0), bad]
+  batch = [pair_at(30.0, 1.0, 1.0), bad]
   expect pairs.add_all(batch, r => r.x, r => r.y, r => r.time) fails :not_finite_at(1)
-  expect pairs == fade_pairs(10.0, third_case)
+  expect pairs == fade_pairs(10.0, rising_pairs)
 }
 
 data Missing {}
 
 test "a failure to pick any number of a pair passes through, and changes nothing" {
-  var pairs = fade_pairs(10.0, third_case)
+  var pairs = fade_pairs(10.0, rising_pairs)
   rows = [Map.of_pairs([(0, 1.0), (1, 1.0), (2, 30.0)]), Map.of_pairs([(0, 1.0)])]
   (x, y, time) = each((1, 0, 0), (0, 1, 0), (0, 0, 2))
   expect pairs.add_all(
@@ -114,21 +109,21 @@ test "a failure to pick any number of a pair passes through, and changes nothing
     row => row.get(y) else fail Missing {},
     row => row.get(time) else fail Missing {},
   ) fails Missing {}
-  expect pairs == fade_pairs(10.0, third_case)
+  expect pairs == fade_pairs(10.0, rising_pairs)
 }
 
 test "a bad half-life is refused, and so is a merge of different ones" {
   expect FadingPairSummary(each(0.0, -1.0, F64.infinity(), F64.nan())) fails :invalid_half_life
 
-  before = fade_pairs(10.0, third_case[..each(0, 3)])
-  other = fade_pairs(5.0, third_case[..each(0, 3)])
+  before = fade_pairs(10.0, rising_pairs[..each(0, 3)])
+  other = fade_pairs(5.0, rising_pairs[..each(0, 3)])
   var pairs = copy before
   expect pairs.merge(other) fails HalfLifeRefusal.different_half_lives
   expect pairs == before
 }
 
 test "a count that would overflow is refused, and changes nothing" {
-  one = fade_pairs(10.0, third_case[..1])
+  one = fade_pairs(10.0, rising_pairs[..1])
   var pairs = copy one
   for _ in 0..62 {
     pairs = merged_fading_pairs(merged_fading_pairs(pairs, pairs), one)

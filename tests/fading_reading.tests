@@ -3,10 +3,9 @@
 import bytes { Bytes }
 import json { Json }
 import runstats { FadingPairSummary, FadingSummary }
-import ./fading_checks { fade_pairs, fade_x, merged_fading, merged_fading_pairs }
-import ./fading_skewness { check_zero_or_withheld }
-import ./fading_summary { fade }
-import ./streams { History, Timed }
+import ./helpers/fading_checks { check_zero_or_withheld }
+import ./helpers/streams { History, Timed }
+import ./helpers/summaries { fade, fade_pairs, fade_x, merged_fading, merged_fading_pairs }
 
 // These have the layout of a written summary, and none of its rules.
 data Sum { digits: i128, exponent: Int }

@@ -5,8 +5,9 @@ import bytes
 import json
 import random
 import runstats { FadingPairSummary, FadingSummary }
-import ./fading_checks { check_fading_pairs, fade_pairs, merged_fading, merged_fading_pairs }
-import ./streams { Timed, shuffled }
+import ./helpers/fading_checks { check_fading_pairs, check_zero_or_withheld }
+import ./helpers/streams { Timed, shuffled }
+import ./helpers/summaries { fade_pairs, merged_fading, merged_fading_pairs }
 
 fn starting_with(values: [F64]) -> FadingSummary {
   FadingSummary.of(1.0, values, value => value, _ => 0.0)
@@ -17,11 +18,6 @@ fn settled(start: FadingSummary, until: Int) -> FadingSummary {
   var summary = copy start
   while summary.latest_time() < F64(until) { summary.add(20.0, summary.latest_time() + 1.0) }
   summary
-}
-
-pub fn check_zero_or_withheld(summary: FadingSummary) {
-  skewness = summary.skewness() catch :too_large { return }
-  expect skewness.is_near(0.0, 0.001)
 }
 
 // Checks the first case, at one of the times in `ends`.

@@ -1,7 +1,8 @@
 // Holds fading summaries to the weighted two-pass formulas, on awkward values and times.
 
-import ./fading_checks { check_fading, fade_x }
-import ./streams { HalfLife, History, Scatter, Shape, Timed, Timing, shuffled, stream }
+import ./helpers/fading_checks { check_fading }
+import ./helpers/streams { HalfLife, History, Scatter, Shape, Timed, Timing, shuffled, stream }
+import ./helpers/summaries { fade_x }
 
 test "awkward streams match the textbook, in any order" (history: History) {
   readings = history.readings()

@@ -2,29 +2,16 @@
 
 import json
 import runstats { FadingSummary, HalfLifeRefusal, Refusal }
-
-// Each reading is a value and its time.
-pub fn fade(half_life: F64, readings: [(F64, F64)]) -> FadingSummary {
-  var summary = FadingSummary(half_life)
-  for (value, time) in readings { summary.add(value, time) }
-  summary
-}
-
-pub const first_case: List<(F64, F64)> = [(14.0, 0.0), (7.0, 10.0), (0.0, 20.0)]
-
-pub fn check_first_case(summary: FadingSummary, start: F64 = 0.0) {
-  expect summary.half_life == 10.0 and summary.count == 3
-  expect summary.total_weight() == 1.75
-  expect summary.latest_time() == start + 20.0
-  expect summary.mean() == 4.0 and summary.variance() == 26.0
-  expect summary.standard_deviation() == 26.0.sqrt()
-  expect summary.skewness().is_near(0.8598938233, 1e-10)
-}
+import ./helpers/examples { check_falling_values, falling_values }
+import ./helpers/summaries { fade }
 
 test "1: weights halve with each half-life, in any order and from any start" {
   order = each([0, 1, 2], [0, 2, 1], [1, 0, 2], [1, 2, 0], [2, 0, 1], [2, 1, 0])
   start = each(0.0, 1_800_000_000.0, -15.0)
-  check_first_case(fade(10.0, order.map(i => (first_case[i].0, start + first_case[i].1))), start)
+  check_falling_values(
+    fade(10.0, order.map(i => (falling_values[i].0, start + falling_values[i].1))),
+    start,
+  )
 }
 
 test "5: a wild reading leaves no damage, whether it comes first or last" {
@@ -84,7 +71,7 @@ test "one measurement has a weight of 1, and too few for a skewness" {
 }
 
 test "a value or a time that isn't finite is refused, and changes nothing" {
-  before = fade(10.0, first_case[..each(0, 3)])
+  before = fade(10.0, falling_values[..each(0, 3)])
   var summary = copy before
   bad = each(F64.nan(), F64.infinity(), -F64.infinity())
   expect summary.add(bad, 30.0) fails :not_finite

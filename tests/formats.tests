@@ -2,8 +2,8 @@ import bytes
 import codec
 import json
 import runstats { PairSummary, Summary }
-import ./checks { merged_pairs, summarize, summarize_points }
-import ./streams { Scatter, Shape, stream, zip }
+import ./helpers/streams { Scatter, Shape, stream, zip }
+import ./helpers/summaries { merged_pairs, summarize, summarize_points }
 
 // Summaries outlive the programs that wrote them, so these have to stay readable.
 const one_and_three = `{"count":2,"lowest":1,"highest":3,"center":[1,0],"squares":0.5,"cubes":0}`

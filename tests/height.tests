@@ -3,9 +3,9 @@
 import bytes
 import json
 import runstats { NoAnswer, PairSummary, Refusal }
-import ./checks { check_height, merged_pairs, summarize_points }
-import ./streams { Point, Scatter, Shape, places_to_ask, stream, zip }
-import ./textbook { Column }
+import ./helpers/checks { check_heights }
+import ./helpers/streams { Point, Scatter, Shape, places_to_ask, stream, zip }
+import ./helpers/summaries { merged_pairs, summarize_points }
 
 fn line_of(xs: [F64], ys: [F64]) -> PairSummary { summarize_points(zip(xs, ys)) }
 
@@ -75,20 +75,6 @@ test "a height that overflows is too large" {
   most = each(F64.max_value(), -F64.max_value())
   expect pairs.height_at(most / 2.0) == most
   expect pairs.height_at((most / 2.0).nextafter(most)) fails NoAnswer.too_large
-}
-
-fn check_heights(pairs: PairSummary, points: [Point], places: [F64]) {
-  x = Column(points.map(point => point.x))
-  y = Column(points.map(point => point.y))
-  for place in places {
-    if points.size < 2 {
-      expect pairs.height_at(place) fails NoAnswer.too_few
-    } else if x.is_constant() {
-      expect pairs.height_at(place) fails NoAnswer.no_spread
-    } else {
-      check_height(at => pairs.height_at(at), x, y, place)
-    }
-  }
 }
 
 test "any finite pairs have the textbook's height at any finite x" (points: List<Point>, x: F64) {

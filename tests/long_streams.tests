@@ -4,8 +4,9 @@ import bytes
 import json
 import random
 import runstats { PairSummary, Summary }
-import ./checks { check_long_pairs, merged_pairs, summarize_points }
-import ./streams { Point, Shape, stream, zip }
+import ./helpers/checks { check_long_pairs }
+import ./helpers/streams { Point, Shape, stream, zip }
+import ./helpers/summaries { merged_pairs, summarize_points }
 
 test "two opposite glitches in a steady stream leave it with no skew" {
   var summary = Summary()

@@ -1,6 +1,7 @@
 import runstats { Summary }
-import ./checks { check_summary, merged, summarize, summarize_points }
-import ./streams { Length, Shape, stream, zip }
+import ./helpers/checks { check_summary }
+import ./helpers/streams { Length, Shape, stream, zip }
+import ./helpers/summaries { merged, summarize, summarize_points }
 
 data Source { shape: Shape, length: Length, seed: u64 }
 

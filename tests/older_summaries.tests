@@ -2,18 +2,13 @@
 // the sums, and no later field. They have to stay readable, and give the answers that they gave.
 
 import bytes
-import codec
 import json
 import runstats { FadingSummary, PairSummary }
-import ./checks { check_pairs, merged_pairs }
-import ./fading_checks { check_fading, merged_fading }
-import ./fading_skewness { check_zero_or_withheld }
-import ./streams { Timed, zip }
-
-// One summary, as JSON and as bytes.
-pub data Saved { text: Text, hex: Text }
-
-pub fn Saved.bytes(self) -> List<u8> { codec.from_hex(@hex) else panic("it's hex") }
+import ./helpers/checks { check_pairs }
+import ./helpers/fading_checks { check_fading, check_zero_or_withheld }
+import ./helpers/formats { Saved }
+import ./helpers/streams { Timed, zip }
+import ./helpers/summaries { merged_fading, merged_pairs }
 
 fn Saved.fading(self) -> FadingSummary {
   summary = json.decode<FadingSummary>(@text)

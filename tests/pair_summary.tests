@@ -1,6 +1,7 @@
 import runstats { Form, PairSummary }
-import ./checks { check_pairs, merged_pairs, summarize_points }
-import ./streams { Point, Scatter, Shape, stream, zip }
+import ./helpers/checks { check_pairs }
+import ./helpers/streams { Point, Scatter, Shape, stream, zip }
+import ./helpers/summaries { merged_pairs, summarize_points }
 
 test "a worked example" {
   pairs = summarize_points(zip([1.0, 2.0, 3.0, 4.0], [6.0, 5.0, 7.0, 10.0]))

@@ -3,8 +3,8 @@
 import bytes { Bytes }
 import json { Json }
 import runstats { PairSummary, Summary }
-import ./checks { merged_pairs, summarize, summarize_points }
-import ./streams { zip }
+import ./helpers/streams { zip }
+import ./helpers/summaries { merged_pairs, summarize, summarize_points }
 
 // These have the layout of a written summary, and none of its rules.
 data Fields is Json, Bytes {

@@ -1,8 +1,8 @@
 // What a statistic with no answer says has to be true. The numbered examples are their owner's.
 
 import runstats { FadingPairSummary, HalfLifeRefusal, NoAnswer, Refusal }
-import ./checks { summarize_points }
-import ./streams { zip }
+import ./helpers/streams { zip }
+import ./helpers/summaries { summarize_points }
 
 const no_spread = "undefined, as the measurements (for a line, the x values) are all equal, "
   + "or in a fading summary the recent ones are"

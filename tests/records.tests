@@ -1,6 +1,6 @@
 import runstats { PairSummary, Refusal, Summary }
-import ./checks { summarize }
-import ./streams { Length, Shape, stream }
+import ./helpers/streams { Length, Shape, stream }
+import ./helpers/summaries { summarize }
 
 data Sale { shop: Text, cents: Int }
 data NotANumber {}

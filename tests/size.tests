@@ -3,9 +3,8 @@
 import bytes
 import json
 import runstats { FadingPairSummary, PairSummary }
-import ./checks { merged_pairs, summarize_points }
-import ./fading_checks { fade_pairs, merged_fading_pairs }
-import ./streams { History, Scatter }
+import ./helpers/streams { History, Scatter }
+import ./helpers/summaries { fade_pairs, merged_fading_pairs, merged_pairs, summarize_points }
 
 // A Plain type owns no memory and points to none, so all of its values are the same size.
 fn has_fixed_size<T: Plain>(_value: T) -> Bool { true }

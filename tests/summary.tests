@@ -1,6 +1,7 @@
 import runstats { Form, Summary }
-import ./checks { check_summary, summarize }
-import ./streams { Length, Shape, stream }
+import ./helpers/checks { check_summary }
+import ./helpers/streams { Length, Shape, stream }
+import ./helpers/summaries { summarize }
 
 expect summarize([F64.max_value(), -F64.max_value()]).mean() == 0.0
 expect Summary().mean() fails :too_few

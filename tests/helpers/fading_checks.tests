@@ -8,31 +8,6 @@ import ./checks {
 import ./streams { Timed }
 import ./textbook { Column }
 
-pub fn fade_x(half_life: F64, readings: [Timed]) -> FadingSummary {
-  var summary = FadingSummary(half_life)
-  for reading in readings { summary.add(reading.x, reading.time) }
-  summary
-}
-
-pub fn merged_fading(first: FadingSummary, second: FadingSummary) -> FadingSummary {
-  var both = copy first
-  both.merge(second)
-  both
-}
-
-pub fn fade_pairs(half_life: F64, readings: [Timed]) -> FadingPairSummary {
-  FadingPairSummary.of(half_life, readings, r => r.x, r => r.y, r => r.time)
-}
-
-pub fn merged_fading_pairs(
-  first: FadingPairSummary,
-  second: FadingPairSummary,
-) -> FadingPairSummary {
-  var both = copy first
-  both.merge(second)
-  both
-}
-
 // The readings of a stream that isn't empty, with the weights that their ages give them.
 type Weighed {
   half_life: F64,
@@ -168,6 +143,12 @@ fn check_skewness(summary: FadingSummary, column: Column) {
   }
 
   check_close(() => summary.skewness(), exact, min(column.skewness_bound(parts), 0.001 * scale))
+}
+
+// Checks a summary whose exact skewness is 0, and whose cubes may dwarf its variance.
+pub fn check_zero_or_withheld(summary: FadingSummary) {
+  skewness = summary.skewness() catch :too_large { return }
+  expect skewness.is_near(0.0, 0.001)
 }
 
 // Checks the reason for a statistic that needs two different values. Between 500 and 513 half-lives

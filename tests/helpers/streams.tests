@@ -97,6 +97,8 @@ pub fn times(timing: Timing, half_life: F64, length: Size, seed: u64) -> List<F6
 
 pub data Timed { x: F64, y: F64, time: F64 }
 
+pub fn pair_at(time: F64, x: F64, y: F64) -> Timed { Timed { x, y, time } }
+
 // A stream of pairs with times, and the half-life that they fade by.
 pub data History { scatter: Scatter, timing: Timing, pace: HalfLife, seed: u64 }
 

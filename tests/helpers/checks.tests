@@ -8,28 +8,6 @@ import ./textbook { Column }
 pub const parts = 10_000_000_000_000
 pub const tolerance = 1.0 / F64(parts)
 
-pub fn summarize(values: [F64]) -> Summary {
-  var summary = Summary()
-  for value in values { summary.add(value) }
-  summary
-}
-
-pub fn merged(first: Summary, second: Summary) -> Summary {
-  var both = copy first
-  both.merge(second)
-  both
-}
-
-pub fn summarize_points(points: [Point]) -> PairSummary {
-  PairSummary.of(points, point => point.x, point => point.y)
-}
-
-pub fn merged_pairs(first: PairSummary, second: PairSummary) -> PairSummary {
-  var both = copy first
-  both.merge(second)
-  both
-}
-
 pub fn check_summary(summary: Summary, values: [F64]) {
   expect summary.count == values.size
   column = Column(values)
@@ -115,6 +93,21 @@ pub fn intercept_error(x: Column, y: Column) -> F64 {
   tolerance * y.mean().abs()
     + tolerance * y.standard_deviation(:population)
     + textbook.climb_bound(x, y, parts)
+}
+
+// Checks the line's height at each of some finite x values.
+pub fn check_heights(pairs: PairSummary, points: [Point], places: [F64]) {
+  x = Column(points.map(point => point.x))
+  y = Column(points.map(point => point.y))
+  for place in places {
+    if points.size < 2 {
+      expect pairs.height_at(place) fails NoAnswer.too_few
+    } else if x.is_constant() {
+      expect pairs.height_at(place) fails NoAnswer.no_spread
+    } else {
+      check_height(at => pairs.height_at(at), x, y, place)
+    }
+  }
 }
 
 // Checks the height at a finite x, for columns that have a line.

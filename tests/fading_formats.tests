@@ -6,10 +6,9 @@ import json { Json }
 import runstats { FadingPairSummary, FadingSummary, PairSummary, Summary }
 import ./helpers/examples { check_falling_values, falling_values, rising_pairs, uneven_pairs }
 import ./helpers/fading_checks { check_fading_pairs }
+import ./helpers/merges { doubled, merged }
 import ./helpers/streams { History, Point, Shape, Timed, shuffled, stream }
-import ./helpers/summaries {
-  fade, fade_pairs, merged, merged_fading, merged_fading_pairs, summarize, summarize_points,
-}
+import ./helpers/summaries { fade, fade_pairs, summarize, summarize_points }
 
 fn check_reads_back(pairs: FadingPairSummary) {
   expect json.decode<FadingPairSummary>(json.encode(pairs)) == pairs
@@ -27,8 +26,8 @@ test "2: summaries that were written and read back can be merged, or added to" {
   as_json = each(true, false)
   var earlier = sent(fade(10.0, falling_values[..2]), as_json)
   later = sent(fade(10.0, falling_values[2..]), as_json)
-  check_falling_values(merged_fading(earlier, later))
-  check_falling_values(merged_fading(later, earlier))
+  check_falling_values(merged(earlier, later))
+  check_falling_values(merged(later, earlier))
 
   earlier.add(0.0, 20.0)
   check_falling_values(earlier)
@@ -38,7 +37,7 @@ test "a summary reads back exactly, in any order and with a vast count" (history
   readings = history.readings()
   var pairs = fade_pairs(history.half_life(), readings)
   check_reads_back(pairs)
-  for _ in 0..57 { pairs = merged_fading_pairs(pairs, pairs) }
+  pairs = doubled(pairs, 57)
   for reading in shuffled(readings, history.seed) {
     pairs.add(reading.y, reading.x, reading.time)
     check_reads_back(pairs)
@@ -70,7 +69,7 @@ test "summaries read back exactly from inside a caller's own record" {
   sales = summarize([1.0, 2.0, 6.0])
   shop = Shop {
     name: "north",
-    sales: merged(sales, sales),
+    sales: doubled(sales),
     trends: [fade_pairs(2.0, uneven_pairs), FadingPairSummary(2.0)],
   }
 

@@ -3,8 +3,9 @@
 import runstats { FadingPairSummary, NoAnswer, Refusal }
 import ./helpers/examples { rising_pairs }
 import ./helpers/fading_checks { check_fading_heights }
+import ./helpers/merges { merged }
 import ./helpers/streams { History, Scatter, Shape, Timed, Timing, places_to_ask, shuffled, zip }
-import ./helpers/summaries { fade_pairs, merged_fading_pairs }
+import ./helpers/summaries { fade_pairs }
 
 // Every time is 0.
 fn line_of(xs: [F64], ys: [F64]) -> FadingPairSummary {
@@ -98,10 +99,7 @@ test "shuffled and merged streams have the textbook's heights" (history: History
   (half_life, readings) = (history.half_life(), history.readings())
   late = shuffled(readings, 1)
   middle = Int(cut) % (late.size + 1)
-  both = merged_fading_pairs(
-    fade_pairs(half_life, late[..middle]),
-    fade_pairs(half_life, late[middle..]),
-  )
+  both = merged(fade_pairs(half_life, late[..middle]), fade_pairs(half_life, late[middle..]))
   places = places_to_ask(readings.map(reading => reading.x), history.seed)
   check_fading_heights(both, half_life, readings, places)
 }

@@ -3,8 +3,9 @@
 import runstats { FadingSummary, HalfLifeRefusal, Refusal }
 import ./helpers/examples { check_falling_values, falling_values }
 import ./helpers/fading_checks { check_fading }
+import ./helpers/merges { doubled, merged, nearly_full }
 import ./helpers/streams { History, Length, shuffled }
-import ./helpers/summaries { fade, fade_x, merged_fading }
+import ./helpers/summaries { fade, fade_x }
 
 data Missing {}
 
@@ -40,8 +41,8 @@ test "a failure to pick a value or a time passes through, and changes nothing" {
 
 test "2: summaries with different latest times merge, either way" {
   (earlier, later) = (fade(10.0, falling_values[..2]), fade(10.0, falling_values[2..]))
-  check_falling_values(merged_fading(earlier, later))
-  check_falling_values(merged_fading(later, earlier))
+  check_falling_values(merged(earlier, later))
+  check_falling_values(merged(later, earlier))
 }
 
 test "2: different half-lives are refused, even if a summary is empty" {
@@ -55,8 +56,8 @@ test "2: different half-lives are refused, even if a summary is empty" {
 test "2: merging with an empty summary changes nothing, even if all times are below 0" {
   start = each(0.0, -1e6)
   summary = fade(10.0, falling_values.map(((value, time)) => (value, start + time)))
-  expect merged_fading(summary, FadingSummary(10.0)) == summary
-  expect merged_fading(FadingSummary(10.0), summary) == summary
+  expect merged(summary, FadingSummary(10.0)) == summary
+  expect merged(FadingSummary(10.0), summary) == summary
 }
 
 test "a stream can be shuffled, cut anywhere, merged and added to" (
@@ -70,8 +71,8 @@ test "a stream can be shuffled, cut anywhere, merged and added to" (
   end = min(middle + cuts.1, readings.size)
   first = fade_x(half_life, readings[..middle])
   second = fade_x(half_life, readings[middle..end])
-  var both = merged_fading(first, second)
-  expect both == merged_fading(second, first)
+  var both = merged(first, second)
+  expect both == merged(second, first)
 
   both.add_all(readings[end..], r => r.x, r => r.time)
   check_fading(both, half_life, readings)
@@ -79,11 +80,7 @@ test "a stream can be shuffled, cut anywhere, merged and added to" (
 
 test "a count that would overflow is refused, and changes nothing" {
   one = fade(10.0, [(3.0, 1.0)])
-  var summary = copy one
-  for _ in 0..62 {
-    summary = merged_fading(merged_fading(summary, summary), one)
-  }
-
+  var summary = merged(nearly_full(one), one)
   before = copy summary
   expect summary.count == Int.max_value() and summary.total_weight() == F64(Int.max_value())
   expect summary.add(1.0, 2.0) fails :too_many
@@ -95,10 +92,9 @@ test "a count that would overflow is refused, and changes nothing" {
 }
 
 test "one measurement still counts beside 2^62 others, whichever is later" {
-  var many = fade(1.0, [(F64.max_value(), 0.3)])
-  for _ in 0..62 { many = merged_fading(many, many) }
+  many = doubled(fade(1.0, [(F64.max_value(), 0.3)]), 62)
   later_by = each(-2, 0, 2)
-  both = merged_fading(many, fade(1.0, [(-F64.max_value(), 0.3 + F64(later_by))]))
+  both = merged(many, fade(1.0, [(-F64.max_value(), 0.3 + F64(later_by))]))
   root_share = 1.0.ldexp(later_by / 2 - 31)
   expect both.mean() == F64.max_value()
   expect (both.standard_deviation() / F64.max_value() / root_share).is_near(2.0, 1e-14)

@@ -3,8 +3,9 @@
 import runstats { FadingPairSummary, HalfLifeRefusal, PairSummary, Refusal }
 import ./helpers/examples { rising_pairs, uneven_pairs }
 import ./helpers/fading_checks { check_fading_pairs }
-import ./helpers/streams { History, Length, Scatter, Shape, Timed, Timing, pair_at, shuffled }
-import ./helpers/summaries { fade_pairs, merged_fading_pairs }
+import ./helpers/merges { merged, merged_by_halves, nearly_full }
+import ./helpers/streams { History, Length, Scatter, Shape, Timing, pair_at, shuffled }
+import ./helpers/summaries { fade_pairs }
 
 test "3: the line is weighted by time, which is apart from x" {
   pairs = fade_pairs(10.0, rising_pairs)
@@ -124,11 +125,7 @@ test "a bad half-life is refused, and so is a merge of different ones" {
 
 test "a count that would overflow is refused, and changes nothing" {
   one = fade_pairs(10.0, rising_pairs[..1])
-  var pairs = copy one
-  for _ in 0..62 {
-    pairs = merged_fading_pairs(merged_fading_pairs(pairs, pairs), one)
-  }
-
+  var pairs = merged(nearly_full(one), one)
   before = copy pairs
   expect pairs.add(1.0, 2.0, 3.0) fails :too_many
   expect pairs.merge(one) fails Refusal.too_many
@@ -137,8 +134,8 @@ test "a count that would overflow is refused, and changes nothing" {
 
 test "merging with an empty summary changes nothing" (history: History) {
   pairs = fade_pairs(history.half_life(), history.readings())
-  expect merged_fading_pairs(pairs, FadingPairSummary(history.half_life())) == pairs
-  expect merged_fading_pairs(FadingPairSummary(history.half_life()), pairs) == pairs
+  expect merged(pairs, FadingPairSummary(history.half_life())) == pairs
+  expect merged(FadingPairSummary(history.half_life()), pairs) == pairs
 }
 
 test "awkward pairs match the textbook, however they're shuffled, cut, merged and added to" (
@@ -152,20 +149,11 @@ test "awkward pairs match the textbook, however they're shuffled, cut, merged an
   end = min(middle + cuts.1, readings.size)
   first = fade_pairs(half_life, readings[..middle])
   second = fade_pairs(half_life, readings[middle..end])
-  var both = merged_fading_pairs(first, second)
-  expect both == merged_fading_pairs(second, first)
+  var both = merged(first, second)
+  expect both == merged(second, first)
 
   for reading in readings[end..] { both.add(reading.x, reading.y, reading.time) }
   check_fading_pairs(both, half_life, readings)
-}
-
-fn fade_by_halves(half_life: F64, readings: [Timed]) -> FadingPairSummary {
-  if readings.size <= 1 { return fade_pairs(half_life, readings) }
-  half = readings.size / 2
-  merged_fading_pairs(
-    fade_by_halves(half_life, readings[..half]),
-    fade_by_halves(half_life, readings[half..]),
-  )
 }
 
 test "every two kinds of stream match the textbook, after a tree of merges" {
@@ -183,5 +171,6 @@ test "every two kinds of stream match the textbook, after a tree of merges" {
   }
 
   (half_life, readings) = (history.half_life(), history.readings())
-  check_fading_pairs(fade_by_halves(half_life, readings), half_life, readings)
+  pairs = merged_by_halves(readings, part => fade_pairs(half_life, part))
+  check_fading_pairs(pairs, half_life, readings)
 }

@@ -4,8 +4,9 @@ import bytes { Bytes }
 import json { Json }
 import runstats { FadingPairSummary, FadingSummary }
 import ./helpers/fading_checks { check_zero_or_withheld }
+import ./helpers/merges { merged }
 import ./helpers/streams { History, Timed }
-import ./helpers/summaries { fade, fade_pairs, fade_x, merged_fading, merged_fading_pairs }
+import ./helpers/summaries { fade, fade_pairs, fade_x }
 
 // These have the layout of a written summary, and none of its rules.
 data Sum { digits: i128, exponent: Int }
@@ -197,7 +198,7 @@ test "a summary with no gross cubes keeps its skewness, and reads back" (history
 test "two of those whose real skews cancel get no made-up skewness" {
   high = fade(1.0, [(19.0, 0.0), (20.0, 0.0), (22.0, 0.0), (20.0, 300.0)])
   low = fade(1.0, [(18.0, 0.0), (21.0, 0.0), (20.0, 0.0), (20.0, 300.0)])
-  check_zero_or_withheld(merged_fading(without_gross_cubes(high), without_gross_cubes(low)))
+  check_zero_or_withheld(merged(without_gross_cubes(high), without_gross_cubes(low)))
 }
 
 test "equal values have no spread or skew, and one value has no range" {
@@ -272,7 +273,7 @@ test "bytes with one changed are refused, or give answers within the limits" {
       damaged[at] = u8(byte)
       pairs = bytes.try_decode<FadingPairSummary>(damaged) else continue
       check_possible(pairs)
-      check_possible(merged_fading_pairs(pairs, sample_pairs()))
+      check_possible(merged(pairs, sample_pairs()))
     }
   }
 }

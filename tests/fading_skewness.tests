@@ -6,8 +6,9 @@ import json
 import random
 import runstats { FadingPairSummary, FadingSummary }
 import ./helpers/fading_checks { check_fading_pairs, check_zero_or_withheld }
+import ./helpers/merges { merged }
 import ./helpers/streams { Timed, shuffled }
-import ./helpers/summaries { fade_pairs, merged_fading, merged_fading_pairs }
+import ./helpers/summaries { fade_pairs }
 
 fn starting_with(values: [F64]) -> FadingSummary {
   FadingSummary.of(1.0, values, value => value, _ => 0.0)
@@ -61,8 +62,8 @@ test "1: nor if the first three come in by a merge" {
   start = starting_with(each(orders))
   rest = FadingSummary.of(1.0, [20.0], value => value, _ => 1.0)
   end = each(ends)
-  check_symmetric(merged_fading(settled(rest, end), start))
-  check_symmetric(settled(merged_fading(rest, start), end))
+  check_symmetric(merged(settled(rest, end), start))
+  check_symmetric(settled(merged(rest, start), end))
 }
 
 test "1: nor if it's written and read back" {
@@ -145,7 +146,7 @@ fn gathered(half_life: F64, readings: [Timed], edit rng: random.Rng) -> FadingPa
 
   cut = rng.below(readings.size)
   first = gathered(half_life, readings[..cut], edit rng)
-  both = merged_fading_pairs(first, gathered(half_life, readings[cut..], edit rng))
+  both = merged(first, gathered(half_life, readings[cut..], edit rng))
   match rng.below(3) {
     0 => json.decode<FadingPairSummary>(json.encode(both))
     1 => bytes.try_decode<FadingPairSummary>(bytes.encode(both)) else panic("it reads back")

@@ -2,8 +2,9 @@ import bytes
 import codec
 import json
 import runstats { PairSummary, Summary }
+import ./helpers/merges { doubled, merged }
 import ./helpers/streams { Scatter, Shape, stream, zip }
-import ./helpers/summaries { merged_pairs, summarize, summarize_points }
+import ./helpers/summaries { summarize, summarize_points }
 
 // Summaries outlive the programs that wrote them, so these have to stay readable.
 const one_and_three = `{"count":2,"lowest":1,"highest":3,"center":[1,0],"squares":0.5,"cubes":0}`
@@ -37,13 +38,12 @@ fn check_reads_back(pairs: PairSummary) {
 test "a summary reads back exactly" (a: Scatter, b: Scatter) {
   first = summarize_points(a.points())
   check_reads_back(first)
-  check_reads_back(merged_pairs(first, summarize_points(b.points())))
+  check_reads_back(merged(first, summarize_points(b.points())))
 }
 
 test "a summary with a vast count reads back too" (a: Scatter, b: Scatter) {
-  var many = summarize_points(a.points())
-  for _ in 0..57 { many = merged_pairs(many, many) }
-  check_reads_back(merged_pairs(many, summarize_points(b.points())))
+  many = doubled(summarize_points(a.points()), 57)
+  check_reads_back(merged(many, summarize_points(b.points())))
 }
 
 test "pairs on an exact line read back, though rounding may take their correlation past 1" {
@@ -60,7 +60,8 @@ test "a summary of two different values reads back, in any numbers and order" (
   later: List<Bool>,
 ) {
   [a, b] = stream(shape, 2, seed) else panic("two were asked for")
-  var pairs = merged_pairs(repeated(a, b, doublings.0), repeated(b, a, doublings.1))
+  first = doubled(summarize_points(zip([a], [b])), doublings.0)
+  var pairs = merged(first, doubled(summarize_points(zip([b], [a])), doublings.1))
   check_reads_back(pairs)
   for is_first in later {
     if is_first { pairs.add(a, b) } else { pairs.add(b, a) }
@@ -69,12 +70,6 @@ test "a summary of two different values reads back, in any numbers and order" (
 }
 
 type Doublings = Int where 0 <= it <= 61
-
-fn repeated(x: F64, y: F64, doublings: Doublings) -> PairSummary {
-  var pairs = summarize_points(zip([x], [y]))
-  for _ in 0..doublings { pairs = merged_pairs(pairs, pairs) }
-  pairs
-}
 
 test "a summary that no measurements could have is refused" {
   (good, bad) = each(

@@ -4,8 +4,9 @@ import bytes
 import json
 import runstats { NoAnswer, PairSummary, Refusal }
 import ./helpers/checks { check_heights }
+import ./helpers/merges { merged }
 import ./helpers/streams { Point, Scatter, Shape, places_to_ask, stream, zip }
-import ./helpers/summaries { merged_pairs, summarize_points }
+import ./helpers/summaries { summarize_points }
 
 fn line_of(xs: [F64], ys: [F64]) -> PairSummary { summarize_points(zip(xs, ys)) }
 
@@ -23,8 +24,8 @@ test "2: the height is the same after a merge, and after reading back" {
   last = line_of([2.0], [3.0])
   pairs = each(
     whole,
-    merged_pairs(first, last),
-    merged_pairs(last, first),
+    merged(first, last),
+    merged(last, first),
     json.decode<PairSummary>(json.encode(whole)),
     bytes.try_decode<PairSummary>(bytes.encode(whole)) else panic("it reads back"),
   )
@@ -92,6 +93,6 @@ test "every two kinds of stream have the textbook's heights" {
 test "merged streams have the textbook's heights" (scatter: Scatter, cut: u8) {
   points = scatter.points()
   middle = Int(cut) % (points.size + 1)
-  both = merged_pairs(summarize_points(points[..middle]), summarize_points(points[middle..]))
+  both = merged(summarize_points(points[..middle]), summarize_points(points[middle..]))
   check_heights(both, points, places_to_ask(points.map(point => point.x), scatter.seed))
 }

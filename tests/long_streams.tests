@@ -5,8 +5,9 @@ import json
 import random
 import runstats { PairSummary, Summary }
 import ./helpers/checks { check_long_pairs }
+import ./helpers/merges { doubled }
 import ./helpers/streams { Point, Shape, stream, zip }
-import ./helpers/summaries { merged_pairs, summarize_points }
+import ./helpers/summaries { summarize_points }
 
 test "two opposite glitches in a steady stream leave it with no skew" {
   var summary = Summary()
@@ -85,9 +86,7 @@ test "measurements after a vast past count in full, however close the values are
   var pairs = PairSummary(), times = List<Int>()
   for point in points[..2] {
     doublings = most_doublings - rng.below(3)
-    var past = summarize_points([point])
-    for _ in 0..doublings { past = merged_pairs(past, past) }
-    pairs.merge(past)
+    pairs.merge(doubled(summarize_points([point]), doublings))
     times.push(1 << doublings)
   }
 

@@ -1,7 +1,8 @@
 import runstats { Summary }
 import ./helpers/checks { check_summary }
+import ./helpers/merges { doubled, merged, merged_by_halves, nearly_full }
 import ./helpers/streams { Length, Shape, stream, zip }
-import ./helpers/summaries { merged, summarize, summarize_points }
+import ./helpers/summaries { summarize, summarize_points }
 
 data Source { shape: Shape, length: Length, seed: u64 }
 
@@ -23,15 +24,9 @@ test "a stream can be cut anywhere, merged and added to" (source: Source, cuts: 
   check_summary(summary, values)
 }
 
-fn summarize_by_halves(values: [F64]) -> Summary {
-  if values.size <= 1 { return summarize(values) }
-  half = values.size / 2
-  merged(summarize_by_halves(values[..half]), summarize_by_halves(values[half..]))
-}
-
 test "a deep tree of merges matches the textbook" {
   values = stream(each(Shape.all), 1000, 2)
-  check_summary(summarize_by_halves(values), values)
+  check_summary(merged_by_halves(values, summarize), values)
 }
 
 test "merging with an empty summary changes nothing" (source: Source) {
@@ -40,32 +35,22 @@ test "merging with an empty summary changes nothing" (source: Source) {
   expect merged(Summary(), summary) == summary
 }
 
-// Returns the summary of 2^63 - 1 copies of the value.
-fn fullest(value: F64) -> Summary {
-  var summary = summarize([value])
-  for _ in 0..62 {
-    summary = merged(summary, summary)
-    summary.add(value)
-  }
-
-  summary
-}
-
 test "a count that would overflow is refused, and changes nothing" {
-  var summary = fullest(3.0)
+  var summary = nearly_full(summarize([3.0]))
+  summary.add(3.0)
+  before = copy summary
   expect summary.count == Int.max_value()
   expect summary.add(1.0) fails :too_many
   expect summary.add_all([1.0], value => value) fails :too_many
   expect summary.merge(summarize([1.0])) fails :too_many
   summary.merge(Summary())
-  expect summary == fullest(3.0)
+  expect summary == before
 }
 
 // The proof that there's always an answer stops at 10^13 measurements, and this goes far past it.
 test "a stream that's repeated a vast number of times keeps its statistics" {
   once = summarize([2.0, 4.0, 4.0, 4.0, 5.0, 5.0, 7.0, 9.0])
-  var many = copy once
-  for _ in 0..each(30, 45, 59) { many = merged(many, many) }
+  var many = doubled(once, each(30, 45, 59))
   many.merge(once)
 
   n = F64(many.count)
@@ -77,8 +62,7 @@ test "a stream that's repeated a vast number of times keeps its statistics" {
 }
 
 test "one measurement still counts beside 2^62 others" {
-  var many = summarize([F64.max_value()])
-  for _ in 0..62 { many = merged(many, many) }
+  many = doubled(summarize([F64.max_value()]), 62)
   both = merged(summarize([-F64.max_value()]), many)
   expect both.mean() == F64.max_value()
   expect (both.standard_deviation(:population) / F64.max_value()).is_near(1.0.ldexp(-30), 1e-24)

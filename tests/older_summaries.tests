@@ -7,8 +7,8 @@ import runstats { FadingSummary, PairSummary }
 import ./helpers/checks { check_pairs }
 import ./helpers/fading_checks { check_fading, check_zero_or_withheld }
 import ./helpers/formats { Saved }
+import ./helpers/merges { doubled }
 import ./helpers/streams { Timed, zip }
-import ./helpers/summaries { merged_fading, merged_pairs }
 
 fn Saved.fading(self) -> FadingSummary {
   summary = json.decode<FadingSummary>(@text)
@@ -37,7 +37,7 @@ test "plain pairs give their answers, and can be added to, merged, written and r
   expect pairs.x.variance(:population) == 6.6875 and pairs.slope() == -34.0 / 26.75
 
   pairs.add(0.3, 11.0)
-  both = merged_pairs(pairs, pairs)
+  both = doubled(pairs)
   points = zip([2.0, 4.0, 6.0, 9.0, 0.3], [10.0, 6.0, 3.0, 1.0, 11.0])
   check_pairs(both, points + points)
   expect json.decode<PairSummary>(json.encode(both)) == both
@@ -64,7 +64,7 @@ test "a fading summary gives its answers, and can be added to, merged, written a
   expect summary.skewness() == 950_731_539.1906214
 
   summary.add(20.0, 61.0)
-  both = merged_fading(summary, summary)
+  both = doubled(summary)
   readings = [19.0, 20.0, 22.0].map(x => Timed { x, y: 0.0, time: 0.0 })
     + List.filled_by(61, i => Timed { x: 20.0, y: 0.0, time: F64(i + 1) })
   check_fading(both, 1.0, readings + readings)

@@ -1,7 +1,8 @@
 import runstats { Form, PairSummary }
 import ./helpers/checks { check_pairs }
+import ./helpers/merges { merged, merged_by_halves, nearly_full }
 import ./helpers/streams { Point, Scatter, Shape, stream, zip }
-import ./helpers/summaries { merged_pairs, summarize_points }
+import ./helpers/summaries { summarize_points }
 
 test "a worked example" {
   pairs = summarize_points(zip([1.0, 2.0, 3.0, 4.0], [6.0, 5.0, 7.0, 10.0]))
@@ -96,8 +97,8 @@ test "a merge matches the textbook in either order, and can be added to" (
 ) {
   first = summarize_points(a.points())
   second = summarize_points(b.points())
-  var both = merged_pairs(first, second)
-  expect both == merged_pairs(second, first)
+  var both = merged(first, second)
+  expect both == merged(second, first)
   check_pairs(both, a.points() + b.points())
 
   both.add_all(later.points(), point => point.x, point => point.y)
@@ -112,7 +113,7 @@ test "a merge keeps the digits of each mean that an F64 can't hold" {
     [1.0, 0.0, 0.0, 2.0, 1.0, 2.0].map(y => y_offset + y),
   )
 
-  both = merged_pairs(summarize_points(points[..3]), summarize_points(points[3..]))
+  both = merged(summarize_points(points[..3]), summarize_points(points[3..]))
   expect both.covariance(:population).is_near(1.0 / 3.0, 1e-15)
   check_pairs(both, points)
 }
@@ -121,34 +122,24 @@ test "a merge keeps the digits of each mean that an F64 can't hold" {
 test "every two kinds of stream can be cut and merged" {
   points = zip(stream(each(Shape.all), 12, 4), stream(each(Shape.all), 12, 4))
   cut = each(1, 5)
-  check_pairs(
-    merged_pairs(summarize_points(points[..cut]), summarize_points(points[cut..])),
-    points,
-  )
-}
-
-fn summarize_by_halves(points: [Point]) -> PairSummary {
-  if points.size <= 1 { return summarize_points(points) }
-  half = points.size / 2
-  merged_pairs(summarize_by_halves(points[..half]), summarize_by_halves(points[half..]))
+  check_pairs(merged(summarize_points(points[..cut]), summarize_points(points[cut..])), points)
 }
 
 test "a deep tree of merges matches the textbook" {
   shape = each(Shape.all)
   points = zip(stream(shape, 300, 5), stream(shape, 300, 6))
-  check_pairs(summarize_by_halves(points), points)
+  check_pairs(merged_by_halves(points, summarize_points), points)
 }
 
 test "merging with an empty summary changes nothing" (scatter: Scatter) {
   pairs = summarize_points(scatter.points())
-  expect merged_pairs(pairs, PairSummary()) == pairs
-  expect merged_pairs(PairSummary(), pairs) == pairs
+  expect merged(pairs, PairSummary()) == pairs
+  expect merged(PairSummary(), pairs) == pairs
 }
 
 test "a count that would overflow is refused, and changes nothing" {
   one = summarize_points([Point { x: 1.0, y: 2.0 }])
-  var pairs = copy one
-  for _ in 0..62 { pairs = merged_pairs(merged_pairs(pairs, pairs), one) }
+  var pairs = merged(nearly_full(one), one)
   before = copy pairs
   expect pairs.count() == Int.max_value()
   expect pairs.add(1.0, 2.0) fails :too_many

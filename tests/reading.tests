@@ -3,8 +3,9 @@
 import bytes { Bytes }
 import json { Json }
 import runstats { PairSummary, Summary }
+import ./helpers/merges { merged }
 import ./helpers/streams { zip }
-import ./helpers/summaries { merged_pairs, summarize, summarize_points }
+import ./helpers/summaries { summarize, summarize_points }
 
 // These have the layout of a written summary, and none of its rules.
 data Fields is Json, Bytes {
@@ -195,7 +196,7 @@ test "bytes with one changed are refused, or give answers within the limits" {
       damaged[at] = u8(byte)
       pairs = bytes.try_decode<PairSummary>(damaged) else continue
       check_possible(pairs)
-      check_possible(merged_pairs(pairs, sample_pairs()))
+      check_possible(merged(pairs, sample_pairs()))
     }
   }
 }

@@ -3,8 +3,9 @@
 import bytes
 import json
 import runstats { FadingPairSummary, PairSummary }
+import ./helpers/merges { doubled }
 import ./helpers/streams { History, Scatter }
-import ./helpers/summaries { fade_pairs, merged_fading_pairs, merged_pairs, summarize_points }
+import ./helpers/summaries { fade_pairs, summarize_points }
 
 // A Plain type owns no memory and points to none, so all of its values are the same size.
 fn has_fixed_size<T: Plain>(_value: T) -> Bool { true }
@@ -20,7 +21,7 @@ test "a written summary is short, however many measurements it stands for" (scat
   for _ in 0..57 {
     expect bytes.encode(pairs.x).size <= 110 and json.encode(pairs.x).size <= 330
     expect bytes.encode(pairs).size <= 250 and json.encode(pairs).size <= 750
-    pairs = merged_pairs(pairs, pairs)
+    pairs = doubled(pairs)
   }
 }
 
@@ -29,6 +30,6 @@ test "so is a written fading summary" (history: History) {
   for _ in 0..57 {
     expect bytes.encode(pairs.x).size <= 220 and json.encode(pairs.x).size <= 650
     expect bytes.encode(pairs).size <= 500 and json.encode(pairs).size <= 1400
-    pairs = merged_fading_pairs(pairs, pairs)
+    pairs = doubled(pairs)
   }
 }

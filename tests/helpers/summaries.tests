@@ -1,4 +1,4 @@
-// Builds summaries, and merges them.
+// Builds each kind of summary from a stream.
 
 import runstats { FadingPairSummary, FadingSummary, PairSummary, Summary }
 import ./streams { Point, Timed }
@@ -28,31 +28,4 @@ pub fn fade_x(half_life: F64, readings: [Timed]) -> FadingSummary {
 
 pub fn fade_pairs(half_life: F64, readings: [Timed]) -> FadingPairSummary {
   FadingPairSummary.of(half_life, readings, r => r.x, r => r.y, r => r.time)
-}
-
-pub fn merged(first: Summary, second: Summary) -> Summary {
-  var both = copy first
-  both.merge(second)
-  both
-}
-
-pub fn merged_pairs(first: PairSummary, second: PairSummary) -> PairSummary {
-  var both = copy first
-  both.merge(second)
-  both
-}
-
-pub fn merged_fading(first: FadingSummary, second: FadingSummary) -> FadingSummary {
-  var both = copy first
-  both.merge(second)
-  both
-}
-
-pub fn merged_fading_pairs(
-  first: FadingPairSummary,
-  second: FadingPairSummary,
-) -> FadingPairSummary {
-  var both = copy first
-  both.merge(second)
-  both
 }

@@ -34,7 +34,7 @@ test "2: summaries that were written and read back can be merged, or added to" {
 }
 
 test "a summary reads back exactly, in any order and with a vast count" (history: History) {
-  readings = history.readings()
+  readings = history.pairs()
   var pairs = fade_pairs(history.half_life(), readings)
   check_reads_back(pairs)
   pairs = doubled(pairs, 57)

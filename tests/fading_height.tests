@@ -90,13 +90,13 @@ test "every two kinds of stream have the textbook's heights" {
     seed: 6,
   }
 
-  (half_life, readings) = (history.half_life(), history.readings())
+  (half_life, readings) = (history.half_life(), history.pairs())
   places = places_to_ask(readings.map(reading => reading.x), 7)
   check_fading_heights(fade_pairs(half_life, readings), half_life, readings, places)
 }
 
 test "shuffled and merged streams have the textbook's heights" (history: History, cut: u8) {
-  (half_life, readings) = (history.half_life(), history.readings())
+  (half_life, readings) = (history.half_life(), history.pairs())
   late = shuffled(readings, 1)
   middle = Int(cut) % (late.size + 1)
   both = merged(fade_pairs(half_life, late[..middle]), fade_pairs(half_life, late[middle..]))

@@ -5,16 +5,16 @@ import ./helpers/examples { check_falling_values, falling_values }
 import ./helpers/fading_checks { check_fading }
 import ./helpers/merges { doubled, merged, nearly_full }
 import ./helpers/streams { History, Length, shuffled }
-import ./helpers/summaries { fade, fade_x }
+import ./helpers/summaries { fade }
 
 data Missing {}
 
 test "a batch gives what adding one at a time does" (history: History, cut: Length) {
   readings = history.readings()
   middle = min(cut, readings.size)
-  var summary = FadingSummary.of(history.half_life(), readings[..middle], r => r.x, r => r.time)
-  summary.add_all(readings[middle..], r => r.x, r => r.time)
-  expect summary == fade_x(history.half_life(), readings)
+  var summary = FadingSummary.of(history.half_life(), readings[..middle], r => r.0, r => r.1)
+  summary.add_all(readings[middle..], r => r.0, r => r.1)
+  expect summary == fade(history.half_life(), readings)
 }
 
 test "8: a batch names its first bad record, and none of it is taken in" {
@@ -69,12 +69,12 @@ test "a stream can be shuffled, cut anywhere, merged and added to" (
   readings = if is_shuffled { shuffled(history.readings(), 1) } else { history.readings() }
   middle = min(cuts.0, readings.size)
   end = min(middle + cuts.1, readings.size)
-  first = fade_x(half_life, readings[..middle])
-  second = fade_x(half_life, readings[middle..end])
+  first = fade(half_life, readings[..middle])
+  second = fade(half_life, readings[middle..end])
   var both = merged(first, second)
   expect both == merged(second, first)
 
-  both.add_all(readings[end..], r => r.x, r => r.time)
+  both.add_all(readings[end..], r => r.0, r => r.1)
   check_fading(both, half_life, readings)
 }
 

@@ -133,7 +133,7 @@ test "a count that would overflow is refused, and changes nothing" {
 }
 
 test "merging with an empty summary changes nothing" (history: History) {
-  pairs = fade_pairs(history.half_life(), history.readings())
+  pairs = fade_pairs(history.half_life(), history.pairs())
   expect merged(pairs, FadingPairSummary(history.half_life())) == pairs
   expect merged(FadingPairSummary(history.half_life()), pairs) == pairs
 }
@@ -144,7 +144,7 @@ test "awkward pairs match the textbook, however they're shuffled, cut, merged an
   is_shuffled: Bool,
 ) {
   half_life = history.half_life()
-  readings = if is_shuffled { shuffled(history.readings(), 1) } else { history.readings() }
+  readings = if is_shuffled { shuffled(history.pairs(), 1) } else { history.pairs() }
   middle = min(cuts.0, readings.size)
   end = min(middle + cuts.1, readings.size)
   first = fade_pairs(half_life, readings[..middle])
@@ -170,7 +170,7 @@ test "every two kinds of stream match the textbook, after a tree of merges" {
     seed: 6,
   }
 
-  (half_life, readings) = (history.half_life(), history.readings())
+  (half_life, readings) = (history.half_life(), history.pairs())
   pairs = merged_by_halves(readings, part => fade_pairs(half_life, part))
   check_fading_pairs(pairs, half_life, readings)
 }

@@ -5,8 +5,8 @@ import json { Json }
 import runstats { FadingPairSummary, FadingSummary }
 import ./helpers/fading_checks { check_zero_or_withheld }
 import ./helpers/merges { merged }
-import ./helpers/streams { History, Timed }
-import ./helpers/summaries { fade, fade_pairs, fade_x }
+import ./helpers/streams { History, Timed, all_at }
+import ./helpers/summaries { fade, fade_pairs }
 
 // These have the layout of a written summary, and none of its rules.
 data Sum { digits: i128, exponent: Int }
@@ -39,7 +39,7 @@ fn sum(value: F64, power: Int = 0) -> Sum {
 
 // The values all come at time 0, so the weight is their count.
 fn fields_of(values: [F64]) -> Fields {
-  json.decode<Fields>(json.encode(fade(10.0, values.map(value => (value, 0.0)))))
+  json.decode<Fields>(json.encode(fade(10.0, all_at(0.0, values))))
 }
 
 // Also expects JSON and bytes to agree, and each half of a pair to be held to the same rules.
@@ -187,7 +187,7 @@ fn without_gross_cubes(summary: FadingSummary) -> FadingSummary {
 }
 
 test "a summary with no gross cubes keeps its skewness, and reads back" (history: History) {
-  summary = fade_x(history.half_life(), history.readings())
+  summary = fade(history.half_life(), history.readings())
   older = without_gross_cubes(summary)
   expect json.decode<FadingSummary>(json.encode(older)) == older
 

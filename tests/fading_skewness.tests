@@ -7,12 +7,8 @@ import random
 import runstats { FadingPairSummary, FadingSummary }
 import ./helpers/fading_checks { check_fading_pairs, check_zero_or_withheld }
 import ./helpers/merges { merged }
-import ./helpers/streams { Timed, shuffled }
-import ./helpers/summaries { fade_pairs }
-
-fn starting_with(values: [F64]) -> FadingSummary {
-  FadingSummary.of(1.0, values, value => value, _ => 0.0)
-}
+import ./helpers/streams { Reading, Timed, all_at, shuffled }
+import ./helpers/summaries { fade, fade_pairs }
 
 // Adds 20 at each whole time after the latest one.
 fn settled(start: FadingSummary, until: Int) -> FadingSummary {
@@ -49,7 +45,7 @@ const orders: List<[F64; 3]> = [
 ]
 
 test "1: a sensor that settles after symmetric values has no made-up skewness" {
-  check_symmetric(settled(starting_with(each(orders)), each(ends)))
+  check_symmetric(settled(fade(1.0, all_at(0.0, each(orders))), each(ends)))
 }
 
 test "1: nor has either half of a summary of pairs" {
@@ -59,15 +55,15 @@ test "1: nor has either half of a summary of pairs" {
 }
 
 test "1: nor if the first three come in by a merge" {
-  start = starting_with(each(orders))
-  rest = FadingSummary.of(1.0, [20.0], value => value, _ => 1.0)
+  start = fade(1.0, all_at(0.0, each(orders)))
+  rest = fade(1.0, [(20.0, 1.0)])
   end = each(ends)
   check_symmetric(merged(settled(rest, end), start))
   check_symmetric(settled(merged(rest, start), end))
 }
 
 test "1: nor if it's written and read back" {
-  written = settled(starting_with(each(orders)), 1)
+  written = settled(fade(1.0, all_at(0.0, each(orders))), 1)
   start = each(
     json.decode<FadingSummary>(json.encode(written)),
     bytes.try_decode<FadingSummary>(bytes.encode(written)) else panic("it reads back"),
@@ -77,14 +73,14 @@ test "1: nor if it's written and read back" {
 }
 
 test "2: a huge skewness that's real is still given" {
-  start = starting_with([19.0, 20.0, 22.0])
+  start = fade(1.0, all_at(0.0, [19.0, 20.0, 22.0]))
   expect settled(start, 10).skewness().is_near(28.31543293, 1e-8)
   expect settled(start, 60).skewness().is_near(950_731_539.2, 0.1)
   expect settled(start, 300).skewness().is_near(1.263738978e45, 1e36)
 }
 
 test "3: opposite wild readings give no made-up skewness, and then fade" {
-  var summary = starting_with([-3.4e38, 0.0, 3.4e38])
+  var summary = fade(1.0, all_at(0.0, [-3.4e38, 0.0, 3.4e38]))
   for time in 1..=500 {
     summary.add_all([-1.0, 1.0], value => value, _ => F64(time))
     check_zero_or_withheld(summary)
@@ -94,7 +90,7 @@ test "3: opposite wild readings give no made-up skewness, and then fade" {
 }
 
 test "4: the skewness is back as soon as the sensor moves" {
-  var summary = settled(starting_with(each(orders)), 300)
+  var summary = settled(fade(1.0, all_at(0.0, each(orders))), 300)
   summary.add_all([301.0, 302.0], _ => 23.0, time => time)
   expect summary.mean() == 22.25 and summary.variance() == 1.6875
   expect summary.skewness().is_near(-1.154700538, 1e-9)
@@ -102,7 +98,7 @@ test "4: the skewness is back as soon as the sensor moves" {
 
 test "a real skewness is given for as long as it fits in an F64" {
   // The skewness is the square root of how many times the recent pair outweighs the wild reading.
-  var summary = starting_with([1e300])
+  var summary = fade(1.0, all_at(0.0, [1e300]))
   summary.add_all([-1e-300, 1e-300], value => value, _ => 2045.0)
   expect (summary.skewness() / 1.0.ldexp(1023)).is_near(1.0, 1e-13)
 
@@ -118,7 +114,7 @@ type Balance =
 
 // Returns some old readings that cancel, and then a few that are level, or vary by much less.
 fn canceling_readings(balance: Balance, is_stuck: Bool, half_life: F64, seed: u64) -> List<Timed> {
-  var rng = random.new(seed), readings = List<(F64, F64)>()
+  var rng = random.new(seed), readings = List<Reading>()
   level = [0.0, 20.0, -1e15][rng.below(3)]
   wildness = rng.below([10, 130, 1000][rng.below(3)])
   for _ in 0..=rng.below(4) {

@@ -3,6 +3,7 @@
 import json
 import runstats { FadingSummary, HalfLifeRefusal, Refusal }
 import ./helpers/examples { check_falling_values, falling_values }
+import ./helpers/streams { Reading }
 import ./helpers/summaries { fade }
 
 test "1: weights halve with each half-life, in any order and from any start" {
@@ -15,7 +16,7 @@ test "1: weights halve with each half-life, in any order and from any start" {
 }
 
 test "5: a wild reading leaves no damage, whether it comes first or last" {
-  var steady = List<(F64, F64)>()
+  var steady = List<Reading>()
   for time in 1..=5000 { steady.extend([(19.0, F64(time)), (21.0, F64(time))]) }
   summary = fade(1.0, each([(1e300, 0.0)] + steady, steady + [(1e300, 0.0)]))
   expect summary.count == 10_001 and summary.total_weight() == 4.0

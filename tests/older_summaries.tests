@@ -8,7 +8,7 @@ import ./helpers/checks { check_pairs }
 import ./helpers/fading_checks { check_fading, check_zero_or_withheld }
 import ./helpers/formats { Saved }
 import ./helpers/merges { doubled }
-import ./helpers/streams { Timed, zip }
+import ./helpers/streams { all_at, zip }
 
 fn Saved.fading(self) -> FadingSummary {
   summary = json.decode<FadingSummary>(@text)
@@ -65,8 +65,7 @@ test "a fading summary gives its answers, and can be added to, merged, written a
 
   summary.add(20.0, 61.0)
   both = doubled(summary)
-  readings = [19.0, 20.0, 22.0].map(x => Timed { x, y: 0.0, time: 0.0 })
-    + List.filled_by(61, i => Timed { x: 20.0, y: 0.0, time: F64(i + 1) })
+  readings = all_at(0.0, [19.0, 20.0, 22.0]) + List.filled_by(61, i => (20.0, F64(i + 1)))
   check_fading(both, 1.0, readings + readings)
   expect json.decode<FadingSummary>(json.encode(both)) == both
   expect bytes.try_decode<FadingSummary>(bytes.encode(both)) == both

@@ -1,10 +1,10 @@
 // Short streams that the tests of fading summaries share.
 
 import runstats { FadingSummary }
-import ./streams { Timed, pair_at }
+import ./streams { Reading, Timed, pair_at }
 
 // With a half-life of 10, these weigh 1/4, 1/2 and 1.
-pub const falling_values: List<(F64, F64)> = [(14.0, 0.0), (7.0, 10.0), (0.0, 20.0)]
+pub const falling_values: List<Reading> = [(14.0, 0.0), (7.0, 10.0), (0.0, 20.0)]
 
 // Checks a summary of those with that half-life, once `start` has been added to each time.
 pub fn check_falling_values(summary: FadingSummary, start: F64 = 0.0) {

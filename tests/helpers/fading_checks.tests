@@ -5,63 +5,55 @@ import runstats { FadingPairSummary, FadingSummary, NoAnswer }
 import ./checks {
   check_close, check_height, check_too_large, intercept_error, parts, saturated, tolerance,
 }
-import ./streams { Timed }
+import ./streams { Reading, Timed }
 import ./textbook { Column }
 
-// The readings of a stream that isn't empty, with the weights that their ages give them.
+// The weights that a stream's times give its measurements. A position is an index into the stream.
 type Weighed {
   half_life: F64,
   count: Int,
   latest: F64,
-  readings: List<Timed>,
+  weighed: List<Int>,  // The positions that are recent enough to have a weight.
   weights: List<Integer>,
-  recent: List<Timed>,      // Those that are up to 500 half-lives old.
-  remembered: List<Timed>,  // Those that are under 513.
+  recent: List<Int>,      // Those that are up to 500 half-lives old.
+  remembered: List<Int>,  // Those that are under 513.
 }
 
-fn weigh(half_life: F64, all: [Timed]) -> Weighed {
-  latest = all.map(reading => reading.time).max() else panic("there's a reading")
-  var readings = List<Timed>(), ages = List<(Int, F64)>(), recent = List<Timed>()
-  var remembered = List<Timed>()
-  for reading in all {
-    age = textbook.age(reading.time, latest, half_life) else continue
-    readings.push(reading)
+fn weigh(half_life: F64, times: [F64]) -> Weighed {
+  latest = times.max() else panic("the stream isn't empty")
+  var weighed = List<Int>(), ages = List<(Int, F64)>()
+  var recent = List<Int>(), remembered = List<Int>()
+  for position, time in times {
+    age = textbook.age(time, latest, half_life) else continue
+    weighed.push(position)
     ages.push(age)
-    if age <= (500, 0.0) { recent.push(reading) }
-    if age.0 < 513 { remembered.push(reading) }
+    if age <= (500, 0.0) { recent.push(position) }
+    if age.0 < 513 { remembered.push(position) }
   }
 
-  Weighed {
-    half_life,
-    count: all.size,
-    latest,
-    readings,
-    weights: textbook.weights(ages),
-    recent,
-    remembered,
-  }
+  weights = textbook.weights(ages)
+  Weighed { half_life, count: times.size, latest, weighed, weights, recent, remembered }
 }
 
-// One half of the readings.
+// The values of a stream, or of one half of its pairs.
 type Half { column: Column, has_recent_spread: Bool, is_stuck: Bool }
 
-fn Weighed.half(self, pick: fn(Timed) -> F64) -> Half {
+fn Weighed.half(self, values: [F64]) -> Half {
   Half {
-    column: Column.weighted(@readings.map(reading => pick(reading)), @weights),
-    has_recent_spread: @recent.any(reading => pick(reading) != pick(@recent[0])),
-    is_stuck: @remembered.all(reading => pick(reading) == pick(@remembered[0])),
+    column: Column.weighted(@weighed.map(i => values[i]), @weights),
+    has_recent_spread: @recent.any(i => values[i] != values[@recent[0]]),
+    is_stuck: @remembered.all(i => values[i] == values[@remembered[0]]),
   }
 }
 
-// Checks a summary of the readings' x values.
-pub fn check_fading(summary: FadingSummary, half_life: F64, readings: [Timed]) {
+pub fn check_fading(summary: FadingSummary, half_life: F64, readings: [Reading]) {
   if readings.is_empty() {
     expect summary == FadingSummary(half_life)
     return
   }
 
-  stream = weigh(half_life, readings)
-  check_half(summary, stream, stream.half(reading => reading.x))
+  stream = weigh(half_life, readings.map(((_, time)) => time))
+  check_half(summary, stream, stream.half(readings.map(((value, _)) => value)))
 }
 
 pub fn check_fading_pairs(pairs: FadingPairSummary, half_life: F64, readings: [Timed]) {
@@ -70,9 +62,9 @@ pub fn check_fading_pairs(pairs: FadingPairSummary, half_life: F64, readings: [T
     return
   }
 
-  stream = weigh(half_life, readings)
-  x_half = stream.half(reading => reading.x)
-  y_half = stream.half(reading => reading.y)
+  stream = weigh(half_life, readings.map(reading => reading.time))
+  x_half = stream.half(readings.map(reading => reading.x))
+  y_half = stream.half(readings.map(reading => reading.y))
   check_half(pairs.x, stream, x_half)
   check_half(pairs.y, stream, y_half)
   expect pairs.half_life() == half_life and pairs.count() == stream.count
@@ -101,9 +93,9 @@ pub fn check_fading_heights(
     return
   }
 
-  stream = weigh(half_life, readings)
-  x_half = stream.half(reading => reading.x)
-  y = stream.half(reading => reading.y).column
+  stream = weigh(half_life, readings.map(reading => reading.time))
+  x_half = stream.half(readings.map(reading => reading.x))
+  y = stream.half(readings.map(reading => reading.y)).column
   has_line = is_defined(() => pairs.slope(), stream, x_half)
   for place in places {
     if has_line {

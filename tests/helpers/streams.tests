@@ -95,6 +95,12 @@ pub fn times(timing: Timing, half_life: F64, length: Size, seed: u64) -> List<F6
   drawn
 }
 
+// A value and its time.
+pub type Reading = (F64, F64)
+
+pub fn all_at(time: F64, values: [F64]) -> List<Reading> { values.map(value => (value, time)) }
+
+// A pair and its time.
 pub data Timed { x: F64, y: F64, time: F64 }
 
 pub fn pair_at(time: F64, x: F64, y: F64) -> Timed { Timed { x, y, time } }
@@ -104,14 +110,17 @@ pub data History { scatter: Scatter, timing: Timing, pace: HalfLife, seed: u64 }
 
 pub fn History.half_life(self) -> F64 { @pace.length(@seed) }
 
-pub fn History.readings(self) -> List<Timed> {
+pub fn History.pairs(self) -> List<Timed> {
   points = @scatter.points()
   drawn = times(@timing, @half_life(), points.size, ~@seed)
   List.filled_by(points.size, i => Timed { x: points[i].x, y: points[i].y, time: drawn[i] })
 }
 
-pub fn shuffled(readings: [Timed], seed: u64) -> List<Timed> {
-  var rng = random.new(seed), order = copy readings
+// Returns just the x values, with their times.
+pub fn History.readings(self) -> List<Reading> { @pairs().map(pair => (pair.x, pair.time)) }
+
+pub fn shuffled<T: Plain>(items: [T], seed: u64) -> List<T> {
+  var rng = random.new(seed), order = copy items
   rng.shuffle(edit order)
   order
 }

@@ -4,7 +4,7 @@ import bytes
 import json
 import runstats { FadingPairSummary, PairSummary }
 import ./helpers/examples { uneven_pairs }
-import ./helpers/formats { Saved }
+import ./helpers/formats { Saved, read_saved }
 import ./helpers/streams { zip }
 import ./helpers/summaries { fade_pairs, summarize_points }
 
@@ -27,8 +27,7 @@ const pairs_with_a_carry = Saved {
 test "plain pairs with a carry are written and read exactly as they were" {
   pairs = summarize_points(zip([2.0, 2.0, 1.5, 0.1], [2.6, 1.1, 2.0, 2.6]))
   saved = pairs_with_a_carry
-  expect json.decode<PairSummary>(saved.text) == pairs
-  expect bytes.try_decode<PairSummary>(saved.bytes()) == pairs
+  expect read_saved<PairSummary>(saved) == pairs
   expect json.encode(pairs) == saved.text and bytes.encode(pairs) == saved.bytes()
 }
 
@@ -62,7 +61,6 @@ const pairs_with_gross_cubes = Saved {
 test "fading pairs with gross cubes are written and read exactly as they were" {
   pairs = fade_pairs(2.0, uneven_pairs)
   saved = pairs_with_gross_cubes
-  expect json.decode<FadingPairSummary>(saved.text) == pairs
-  expect bytes.try_decode<FadingPairSummary>(saved.bytes()) == pairs
+  expect read_saved<FadingPairSummary>(saved) == pairs
   expect json.encode(pairs) == saved.text and bytes.encode(pairs) == saved.bytes()
 }

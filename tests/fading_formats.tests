@@ -1,31 +1,19 @@
 // Writes fading summaries, and reads them back.
 
 import bytes { Bytes }
-import codec
 import json { Json }
 import runstats { FadingPairSummary, FadingSummary, PairSummary, Summary }
 import ./helpers/examples { check_falling_values, falling_values, rising_pairs, uneven_pairs }
 import ./helpers/fading_checks { check_fading_pairs }
+import ./helpers/formats { Format, Saved, check_reads_back, is_read_as, read_back, read_saved }
 import ./helpers/merges { doubled, merged }
 import ./helpers/streams { History, Point, Shape, Timed, shuffled, stream }
 import ./helpers/summaries { fade, fade_pairs, summarize, summarize_points }
 
-fn check_reads_back(pairs: FadingPairSummary) {
-  expect json.decode<FadingPairSummary>(json.encode(pairs)) == pairs
-  expect bytes.try_decode<FadingPairSummary>(bytes.encode(pairs)) == pairs
-  expect json.decode<FadingSummary>(json.encode(pairs.x)) == pairs.x
-  expect bytes.try_decode<FadingSummary>(bytes.encode(pairs.x)) == pairs.x
-}
-
-fn sent(summary: FadingSummary, as_json: Bool) -> FadingSummary {
-  if as_json { return json.decode<FadingSummary>(json.encode(summary)) }
-  bytes.try_decode<FadingSummary>(bytes.encode(summary)) else panic("it should read back")
-}
-
 test "2: summaries that were written and read back can be merged, or added to" {
-  as_json = each(true, false)
-  var earlier = sent(fade(10.0, falling_values[..2]), as_json)
-  later = sent(fade(10.0, falling_values[2..]), as_json)
+  format = each(Format.all)
+  var earlier = read_back(fade(10.0, falling_values[..2]), format)
+  later = read_back(fade(10.0, falling_values[2..]), format)
   check_falling_values(merged(earlier, later))
   check_falling_values(merged(later, earlier))
 
@@ -37,10 +25,12 @@ test "a summary reads back exactly, in any order and with a vast count" (history
   readings = history.pairs()
   var pairs = fade_pairs(history.half_life(), readings)
   check_reads_back(pairs)
+  check_reads_back(pairs.x)
   pairs = doubled(pairs, 57)
   for reading in shuffled(readings, history.seed) {
     pairs.add(reading.y, reading.x, reading.time)
     check_reads_back(pairs)
+    check_reads_back(pairs.x)
   }
 }
 
@@ -52,6 +42,7 @@ test "a summary reads back at each stage, as its spread fades to nothing" {
   for step in 1..=400 {
     pairs.add(0.0, y_step * F64(step % 2), 37.3 * F64(step))
     check_reads_back(pairs)
+    check_reads_back(pairs.x)
   }
 }
 
@@ -60,7 +51,9 @@ test "pairs on an exact line read back, though rounding may take their correlati
   factor = each(1.0, -0.7)
   gap = each(0.0, 0.1)
   line = List.filled_by(xs.size, i => Timed { x: xs[i], y: factor * xs[i], time: gap * F64(i) })
-  check_reads_back(fade_pairs(3.0, line))
+  pairs = fade_pairs(3.0, line)
+  check_reads_back(pairs)
+  check_reads_back(pairs.x)
 }
 
 data Shop is Json, Bytes { name: Text, sales: Summary, trends: List<FadingPairSummary> }
@@ -73,8 +66,7 @@ test "summaries read back exactly from inside a caller's own record" {
     trends: [fade_pairs(2.0, uneven_pairs), FadingPairSummary(2.0)],
   }
 
-  expect json.decode<Shop>(json.encode(shop)) == shop
-  expect bytes.try_decode<Shop>(bytes.encode(shop)) == shop
+  check_reads_back(shop)
 }
 
 test "8: a fading summary is never read as a plain one, nor the reverse" {
@@ -82,24 +74,10 @@ test "8: a fading summary is never read as a plain one, nor the reverse" {
   fading = fade_pairs(10.0, rising_pairs[..size])
   plain = summarize_points(rising_pairs[..size].map(r => Point { x: r.x, y: r.y }))
   single = fade(10.0, falling_values[..size])
-  for text in [json.encode(fading), json.encode(single)] {
-    expect json.try_decode<Summary>(text) is none and json.try_decode<PairSummary>(text) is none
-  }
-
-  for written in [bytes.encode(fading), bytes.encode(single)] {
-    expect bytes.try_decode<Summary>(written) is none
-    expect bytes.try_decode<PairSummary>(written) is none
-  }
-
-  for text in [json.encode(plain), json.encode(plain.x)] {
-    expect json.try_decode<FadingSummary>(text) is none
-    expect json.try_decode<FadingPairSummary>(text) is none
-  }
-
-  for written in [bytes.encode(plain), bytes.encode(plain.x)] {
-    expect bytes.try_decode<FadingSummary>(written) is none
-    expect bytes.try_decode<FadingPairSummary>(written) is none
-  }
+  expect not is_read_as<Summary>(fading) and not is_read_as<PairSummary>(fading)
+  expect not is_read_as<Summary>(single) and not is_read_as<PairSummary>(single)
+  expect not is_read_as<FadingSummary>(plain) and not is_read_as<FadingPairSummary>(plain)
+  expect not is_read_as<FadingSummary>(plain.x) and not is_read_as<FadingPairSummary>(plain.x)
 }
 
 // Summaries outlive the programs that wrote them, so these have to stay readable. They also pin
@@ -127,9 +105,7 @@ test "pairs that were written by the first version can be carried on with" {
     + "001040e200000000000010408292b6b7e6623effffffffffffff0238778292b6b7e6621ece66fb66b6c387"
     + "00387502"
 
-  var pairs = json.decode<FadingPairSummary>(text)
-  expect bytes.try_decode<FadingPairSummary>(codec.from_hex(hex) else panic("it's hex")) == pairs
-
+  var pairs = read_saved<FadingPairSummary>(Saved { text, hex })
   pairs.add(2.0, 2.0, 12.0)
   written = [Timed { x: 3.0, y: 1.0, time: -5.0 }, Timed { x: 0.0, y: 4.0, time: 5.0 }]
   check_fading_pairs(pairs, 10.0, written + [Timed { x: 2.0, y: 2.0, time: 12.0 }])

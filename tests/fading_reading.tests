@@ -4,6 +4,7 @@ import bytes { Bytes }
 import json { Json }
 import runstats { FadingPairSummary, FadingSummary }
 import ./helpers/fading_checks { check_zero_or_withheld }
+import ./helpers/formats { check_reads_back, is_read_as }
 import ./helpers/merges { merged }
 import ./helpers/streams { History, Timed, all_at }
 import ./helpers/summaries { fade, fade_pairs }
@@ -42,11 +43,9 @@ fn fields_of(values: [F64]) -> Fields {
   json.decode<Fields>(json.encode(fade(10.0, all_at(0.0, values))))
 }
 
-// Also expects JSON and bytes to agree, and each half of a pair to be held to the same rules.
+// Also expects each half of a pair to be held to the same rules.
 fn is_read(fields: Fields) -> Bool {
-  from_json = json.try_decode<FadingSummary>(json.encode(fields))
-  expect bytes.try_decode<FadingSummary>(bytes.encode(fields)) == from_json
-
+  is_read_alone = is_read_as<FadingSummary>(fields)
   level = Fields {
     ..fields,
     lowest: 0.0,
@@ -59,16 +58,13 @@ fn is_read(fields: Fields) -> Bool {
     gross_cubes: zero,
   }
 
-  expect are_read(fields, level, zero) == (from_json is not none)
-  expect are_read(level, fields, zero) == (from_json is not none)
-  from_json is not none
+  expect are_read(fields, level, zero) == is_read_alone
+  expect are_read(level, fields, zero) == is_read_alone
+  is_read_alone
 }
 
 fn are_read(x: Fields, y: Fields, products: Sum) -> Bool {
-  fields = PairFields { x, y, products }
-  from_json = json.try_decode<FadingPairSummary>(json.encode(fields))
-  expect bytes.try_decode<FadingPairSummary>(bytes.encode(fields)) == from_json
-  from_json is not none
+  is_read_as<FadingPairSummary>(PairFields { x, y, products })
 }
 
 // Its range is 1 wide, its weight is 4, and its sum of squares is 1. It has no gross cubes, so that
@@ -189,7 +185,7 @@ fn without_gross_cubes(summary: FadingSummary) -> FadingSummary {
 test "a summary with no gross cubes keeps its skewness, and reads back" (history: History) {
   summary = fade(history.half_life(), history.readings())
   older = without_gross_cubes(summary)
-  expect json.decode<FadingSummary>(json.encode(older)) == older
+  check_reads_back(older)
 
   skewness = summary.skewness() catch _ { return }
   expect older.skewness() == skewness

@@ -1,11 +1,10 @@
 // As a reading fades, its cube can come to dwarf the variance. If such cubes cancel, what's left of
 // them may be only rounding. The numbered examples are their owner's.
 
-import bytes
-import json
 import random
 import runstats { FadingPairSummary, FadingSummary }
 import ./helpers/fading_checks { check_fading_pairs, check_zero_or_withheld }
+import ./helpers/formats { Format, read_back }
 import ./helpers/merges { merged }
 import ./helpers/streams { Reading, Timed, all_at, shuffled }
 import ./helpers/summaries { fade, fade_pairs }
@@ -64,11 +63,7 @@ test "1: nor if the first three come in by a merge" {
 
 test "1: nor if it's written and read back" {
   written = settled(fade(1.0, all_at(0.0, each(orders))), 1)
-  start = each(
-    json.decode<FadingSummary>(json.encode(written)),
-    bytes.try_decode<FadingSummary>(bytes.encode(written)) else panic("it reads back"),
-  )
-
+  start = read_back(written, each(Format.all))
   check_symmetric(settled(start, each(ends)))
 }
 
@@ -144,8 +139,8 @@ fn gathered(half_life: F64, readings: [Timed], edit rng: random.Rng) -> FadingPa
   first = gathered(half_life, readings[..cut], edit rng)
   both = merged(first, gathered(half_life, readings[cut..], edit rng))
   match rng.below(3) {
-    0 => json.decode<FadingPairSummary>(json.encode(both))
-    1 => bytes.try_decode<FadingPairSummary>(bytes.encode(both)) else panic("it reads back")
+    0 => read_back(both, :json)
+    1 => read_back(both, :bytes)
     else => both
   }
 }

@@ -1,7 +1,6 @@
-import bytes
-import codec
 import json
 import runstats { PairSummary, Summary }
+import ./helpers/formats { Saved, check_reads_back, read_saved }
 import ./helpers/merges { doubled, merged }
 import ./helpers/streams { Scatter, Shape, stream, zip }
 import ./helpers/summaries { summarize, summarize_points }
@@ -18,38 +17,36 @@ expect json.decode<Summary>(one_and_three).variance(:sample) == 2.0
 test "pairs that were written with no tails are read" {
   pairs = summarize_points(zip([1.0, 3.0], [6.0, 2.0]))
   y = `{"count":2,"lowest":2,"highest":6,"center":[1,0],"squares":0.5,"cubes":0}`
-  expect json.decode<PairSummary>(`{"x":` + one_and_three + `,"y":` + y + `,"products":-0.5}`)
-    == pairs
-
+  text = `{"x":` + one_and_three + `,"y":` + y + `,"products":-0.5}`
   hex = "8333a78badf8b2e2000000000000e0bf86f1060b23252c0841a68545e4e2000000000000e03fe2000000"
     + "000000f03fe2000000000000000062e2000000000000f03fe20000000000000000e20000000000000840"
     + "0286f1060b23252c0841a68545e4e2000000000000e03fe20000000000000040e2000000000000000062"
     + "e2000000000000f03fe20000000000000000e2000000000000184002"
-  expect bytes.try_decode<PairSummary>(codec.from_hex(hex) else panic("it's hex")) == pairs
-}
-
-fn check_reads_back(pairs: PairSummary) {
-  expect json.decode<PairSummary>(json.encode(pairs)) == pairs
-  expect bytes.try_decode<PairSummary>(bytes.encode(pairs)) == pairs
-  expect json.decode<Summary>(json.encode(pairs.x)) == pairs.x
-  expect bytes.try_decode<Summary>(bytes.encode(pairs.x)) == pairs.x
+  expect read_saved<PairSummary>(Saved { text, hex }) == pairs
 }
 
 test "a summary reads back exactly" (a: Scatter, b: Scatter) {
   first = summarize_points(a.points())
   check_reads_back(first)
-  check_reads_back(merged(first, summarize_points(b.points())))
+  check_reads_back(first.x)
+  both = merged(first, summarize_points(b.points()))
+  check_reads_back(both)
+  check_reads_back(both.x)
 }
 
 test "a summary with a vast count reads back too" (a: Scatter, b: Scatter) {
   many = doubled(summarize_points(a.points()), 57)
-  check_reads_back(merged(many, summarize_points(b.points())))
+  both = merged(many, summarize_points(b.points()))
+  check_reads_back(both)
+  check_reads_back(both.x)
 }
 
 test "pairs on an exact line read back, though rounding may take their correlation past 1" {
   xs = stream(each(Shape.all), each(2, 3, 40, 2000), each(1, 2, 3))
   factor = each(1.0, 0.3, -0.7)
-  check_reads_back(summarize_points(zip(xs, xs.map(x => factor * x))))
+  pairs = summarize_points(zip(xs, xs.map(x => factor * x)))
+  check_reads_back(pairs)
+  check_reads_back(pairs.x)
 }
 
 // Two different values take the variance to its limit, and a lone one takes the mean and skewness.
@@ -63,9 +60,11 @@ test "a summary of two different values reads back, in any numbers and order" (
   first = doubled(summarize_points(zip([a], [b])), doublings.0)
   var pairs = merged(first, doubled(summarize_points(zip([b], [a])), doublings.1))
   check_reads_back(pairs)
+  check_reads_back(pairs.x)
   for is_first in later {
     if is_first { pairs.add(a, b) } else { pairs.add(b, a) }
     check_reads_back(pairs)
+    check_reads_back(pairs.x)
   }
 }
 

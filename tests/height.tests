@@ -1,9 +1,8 @@
 // The height of a plain summary's line. The numbered examples are their owner's.
 
-import bytes
-import json
 import runstats { NoAnswer, PairSummary, Refusal }
 import ./helpers/checks { check_heights }
+import ./helpers/formats { read_back }
 import ./helpers/merges { merged }
 import ./helpers/streams { Point, Scatter, Shape, places_to_ask, stream, zip }
 import ./helpers/summaries { summarize_points }
@@ -26,8 +25,8 @@ test "2: the height is the same after a merge, and after reading back" {
     whole,
     merged(first, last),
     merged(last, first),
-    json.decode<PairSummary>(json.encode(whole)),
-    bytes.try_decode<PairSummary>(bytes.encode(whole)) else panic("it reads back"),
+    read_back(whole, :json),
+    read_back(whole, :bytes),
   )
 
   expect pairs.height_at(0.5) == 0.25

@@ -1,10 +1,9 @@
 // In a long stream, each measurement adds very little to a sum, and what's rounded off can add up.
 
-import bytes
-import json
 import random
 import runstats { PairSummary, Summary }
 import ./helpers/checks { check_long_pairs }
+import ./helpers/formats { check_reads_back, read_back }
 import ./helpers/merges { doubled }
 import ./helpers/streams { Point, Shape, stream, zip }
 import ./helpers/summaries { summarize_points }
@@ -61,7 +60,7 @@ test "a long stream is as accurate as a short one, whether it's added or merged"
 
   pairs.add(drawn[2].x, drawn[2].y)
   check_long_pairs(pairs, drawn[..3] + repeated, [1, 1, 1] + List.filled(cycle.length, rounds))
-  expect json.decode<PairSummary>(json.encode(pairs)) == pairs
+  check_reads_back(pairs)
 }
 
 // How each of a stream's last measurements gets into the summary.
@@ -92,15 +91,12 @@ test "measurements after a vast past count in full, however close the values are
 
   last = summarize_points(points[2..])
   for _ in 0..rounds {
-    if route == :added_after_reading_back {
-      pairs = bytes.try_decode<PairSummary>(bytes.encode(pairs)) else panic("it reads back")
-    }
-
+    if route == :added_after_reading_back { pairs = read_back(pairs, :bytes) }
     if route == :merged { pairs.merge(last) } else { pairs.add(points[2].x, points[2].y) }
   }
 
   check_long_pairs(pairs, points, times + [rounds])
-  expect json.decode<PairSummary>(json.encode(pairs)) == pairs
+  check_reads_back(pairs)
 }
 
 test "a height stays accurate in a long stream whose x values are adjacent F64s" {

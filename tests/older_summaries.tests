@@ -1,22 +1,12 @@
 // Summaries outlive the programs that wrote them. These are from a version that had the tails of
 // the sums, and no later field. They have to stay readable, and give the answers that they gave.
 
-import bytes
-import json
 import runstats { FadingSummary, PairSummary }
 import ./helpers/checks { check_pairs }
 import ./helpers/fading_checks { check_fading, check_zero_or_withheld }
-import ./helpers/formats { Saved }
+import ./helpers/formats { Saved, check_reads_back, read_saved }
 import ./helpers/merges { doubled }
 import ./helpers/streams { all_at, zip }
-
-fn Saved.fading(self) -> FadingSummary {
-  summary = json.decode<FadingSummary>(@text)
-  expect bytes.try_decode<FadingSummary>(@bytes()) == summary
-  expect json.decode<FadingSummary>(json.encode(summary)) == summary
-  expect bytes.try_decode<FadingSummary>(bytes.encode(summary)) == summary
-  summary
-}
 
 // The pairs (2, 10), (4, 6), (6, 3) and (9, 1).
 const four_pairs = Saved {
@@ -32,16 +22,14 @@ const four_pairs = Saved {
 }
 
 test "plain pairs give their answers, and can be added to, merged, written and read back" {
-  var pairs = json.decode<PairSummary>(four_pairs.text)
-  expect bytes.try_decode<PairSummary>(four_pairs.bytes()) == pairs
+  var pairs = read_saved<PairSummary>(four_pairs)
   expect pairs.x.variance(:population) == 6.6875 and pairs.slope() == -34.0 / 26.75
 
   pairs.add(0.3, 11.0)
   both = doubled(pairs)
   points = zip([2.0, 4.0, 6.0, 9.0, 0.3], [10.0, 6.0, 3.0, 1.0, 11.0])
   check_pairs(both, points + points)
-  expect json.decode<PairSummary>(json.encode(both)) == both
-  expect bytes.try_decode<PairSummary>(bytes.encode(both)) == both
+  check_reads_back(both)
 }
 
 // With a half-life of 1: 19, 20 and 22 at time 0, and then 20 at each whole time up to 60.
@@ -60,15 +48,14 @@ const skewed_at_60 = Saved {
 }
 
 test "a fading summary gives its answers, and can be added to, merged, written and read back" {
-  var summary = skewed_at_60.fading()
+  var summary = read_saved<FadingSummary>(skewed_at_60)
   expect summary.skewness() == 950_731_539.1906214
 
   summary.add(20.0, 61.0)
   both = doubled(summary)
   readings = all_at(0.0, [19.0, 20.0, 22.0]) + List.filled_by(61, i => (20.0, F64(i + 1)))
   check_fading(both, 1.0, readings + readings)
-  expect json.decode<FadingSummary>(json.encode(both)) == both
-  expect bytes.try_decode<FadingSummary>(bytes.encode(both)) == both
+  check_reads_back(both)
 }
 
 // The same with 21 in place of 22, up to time 300.
@@ -87,7 +74,7 @@ const symmetric_at_300 = Saved {
 
 // The exact skewness is 0, but nothing that was written says so.
 test "a fading summary that had already lost its digits is taken at its word" {
-  expect symmetric_at_300.fading().skewness() == -4_831_838_208.0
+  expect read_saved<FadingSummary>(symmetric_at_300).skewness() == -4_831_838_208.0
 }
 
 // The same, up to time 1.
@@ -105,7 +92,7 @@ const symmetric_at_1 = Saved {
 }
 
 test "one that still had its digits gets no made-up skewness later" {
-  var summary = symmetric_at_1.fading()
+  var summary = read_saved<FadingSummary>(symmetric_at_1)
   for time in 2..=500 {
     summary.add(20.0, F64(time))
     check_zero_or_withheld(summary)
@@ -122,4 +109,4 @@ const empty = Saved {
     + "00008292b6b7e6000000",
 }
 
-expect empty.fading() == FadingSummary(1.0)
+expect read_saved<FadingSummary>(empty) == FadingSummary(1.0)

@@ -3,6 +3,7 @@
 import bytes { Bytes }
 import json { Json }
 import runstats { PairSummary, Summary }
+import ./helpers/formats { is_read_as }
 import ./helpers/merges { merged }
 import ./helpers/streams { zip }
 import ./helpers/summaries { summarize, summarize_points }
@@ -23,22 +24,16 @@ data PairFields is Json, Bytes { x: Fields, y: Fields, products: F64, products_t
 
 fn fields_of(summary: Summary) -> Fields { json.decode<Fields>(json.encode(summary)) }
 
-// Also expects JSON and bytes to agree, and each half of a pair to be held to the same rules.
+// Also expects each half of a pair to be held to the same rules.
 fn is_read(fields: Fields) -> Bool {
-  from_json = json.try_decode<Summary>(json.encode(fields))
-  expect bytes.try_decode<Summary>(bytes.encode(fields)) == from_json
-
+  is_read_alone = is_read_as<Summary>(fields)
   level = Fields { ..fields_of(summarize([0.0])), count: fields.count }
-  expect are_read(PairFields { x: fields, y: level, products: 0.0 }) == (from_json is not none)
-  expect are_read(PairFields { x: level, y: fields, products: 0.0 }) == (from_json is not none)
-  from_json is not none
+  expect are_read(PairFields { x: fields, y: level, products: 0.0 }) == is_read_alone
+  expect are_read(PairFields { x: level, y: fields, products: 0.0 }) == is_read_alone
+  is_read_alone
 }
 
-fn are_read(fields: PairFields) -> Bool {
-  from_json = json.try_decode<PairSummary>(json.encode(fields))
-  expect bytes.try_decode<PairSummary>(bytes.encode(fields)) == from_json
-  from_json is not none
-}
+fn are_read(fields: PairFields) -> Bool { is_read_as<PairSummary>(fields) }
 
 fn next_up(value: F64) -> F64 { value.nextafter(F64.infinity()) }
 fn next_down(value: F64) -> F64 { value.nextafter(-F64.infinity()) }

@@ -1,12 +1,13 @@
-// Offers summaries that were made up or damaged, since what's read goes into every later merge.
+// Offers plain summaries that were made up or damaged, since what's read goes into every later
+// merge.
 
 import bytes { Bytes }
 import json { Json }
 import runstats { PairSummary, Summary }
-import ./helpers/formats { is_read_as }
-import ./helpers/merges { merged }
-import ./helpers/streams { zip }
-import ./helpers/summaries { summarize, summarize_points }
+import ../helpers/formats { is_read_as }
+import ../helpers/merges { merged }
+import ../helpers/streams { zip }
+import ../helpers/summaries { summarize, summarize_points }
 
 // These have the layout of a written summary, and none of its rules.
 data Fields is Json, Bytes {
@@ -37,6 +38,41 @@ fn are_read(fields: PairFields) -> Bool { is_read_as<PairSummary>(fields) }
 
 fn next_up(value: F64) -> F64 { value.nextafter(F64.infinity()) }
 fn next_down(value: F64) -> F64 { value.nextafter(-F64.infinity()) }
+
+test "a summary that no measurements could have is refused" {
+  text = `{"count":2,"lowest":1,"highest":3,"center":[1,0],"squares":0.5,"cubes":0}`
+  (good, bad) = each(
+    (`"count":2`, `"count":-1`),
+    (`"count":2`, `"count":0`),
+    (`"count":2`, `"count":1`),
+    (`"count":2,`, ""),
+    (`"lowest":1`, `"lowest":3`),
+    (`"lowest":1`, `"lowest":4`),
+    (`"highest":3`, `"highest":"Infinity"`),
+    ("[1,0]", "[1.75,0]"),
+    ("[1,0]", "[1,0.25]"),
+    ("[1,0]", `[1,"NaN"]`),
+    (`"squares":0.5`, `"squares":-0.5`),
+    (`"squares":0.5`, `"squares":0`),
+    (`"squares":0.5`, `"squares":1e300`),
+    (`"cubes":0`, `"cubes":"NaN"`),
+    (`"cubes":0`, `"cubes":-9`),
+    (text[..], `{}`),
+  )
+
+  expect json.decode<Summary>(text.replace(good, bad)) fails json.Error { .. }
+}
+
+test "a summary that no pairs could have is refused" {
+  text = json.encode(summarize_points(zip([1.0, 3.0], [3.0, 1.0])))
+  (good, bad) = each(
+    (`"y":{"count":2`, `"y":{"count":3`),
+    (`"products":-0.5`, `"products":-5`),
+    (`"products":-0.5`, `"products":"NaN"`),
+  )
+
+  expect json.decode<PairSummary>(text.replace(good, bad)) fails json.Error { .. }
+}
 
 test "a mean outside the range is refused, by however little" {
   // With so many values, the mean can round to either end. The unit is 1.

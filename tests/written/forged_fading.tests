@@ -3,11 +3,10 @@
 import bytes { Bytes }
 import json { Json }
 import runstats { FadingPairSummary, FadingSummary }
-import ./helpers/fading_checks { check_zero_or_withheld }
-import ./helpers/formats { check_reads_back, is_read_as }
-import ./helpers/merges { merged }
-import ./helpers/streams { History, Timed, all_at }
-import ./helpers/summaries { fade, fade_pairs }
+import ../helpers/formats { is_read_as }
+import ../helpers/merges { merged }
+import ../helpers/streams { Timed, all_at }
+import ../helpers/summaries { fade, fade_pairs }
 
 // These have the layout of a written summary, and none of its rules.
 data Sum { digits: i128, exponent: Int }
@@ -174,27 +173,6 @@ test "so are the gross cubes" {
     ..fields,
     gross_cubes: each(sum(-1.0, -9000), sum(2.0 * just_over, power)),
   })
-}
-
-// Returns the summary as it's read after an earlier version has passed it on as JSON.
-fn without_gross_cubes(summary: FadingSummary) -> FadingSummary {
-  fields = Fields { ..json.decode<Fields>(json.encode(summary)), gross_cubes: none }
-  json.decode<FadingSummary>(json.encode(fields))
-}
-
-test "a summary with no gross cubes keeps its skewness, and reads back" (history: History) {
-  summary = fade(history.half_life(), history.readings())
-  older = without_gross_cubes(summary)
-  check_reads_back(older)
-
-  skewness = summary.skewness() catch _ { return }
-  expect older.skewness() == skewness
-}
-
-test "two of those whose real skews cancel get no made-up skewness" {
-  high = fade(1.0, [(19.0, 0.0), (20.0, 0.0), (22.0, 0.0), (20.0, 300.0)])
-  low = fade(1.0, [(18.0, 0.0), (21.0, 0.0), (20.0, 0.0), (20.0, 300.0)])
-  check_zero_or_withheld(merged(without_gross_cubes(high), without_gross_cubes(low)))
 }
 
 test "equal values have no spread or skew, and one value has no range" {

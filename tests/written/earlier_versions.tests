@@ -1,14 +1,37 @@
-// Summaries outlive the programs that wrote them. These are from a version that had the tails of
-// the sums, and no later field. They have to stay readable, and give the answers that they gave.
+// Summaries outlive the programs that wrote them. These are from earlier versions, which lacked
+// some of today's fields. They have to stay readable, and give the answers that they gave.
 
-import runstats { FadingSummary, PairSummary }
-import ./helpers/checks { check_pairs }
-import ./helpers/fading_checks { check_fading, check_zero_or_withheld }
-import ./helpers/formats { Saved, check_reads_back, read_saved }
-import ./helpers/merges { doubled }
-import ./helpers/streams { all_at, zip }
+import json
+import runstats { FadingPairSummary, FadingSummary, PairSummary, Summary }
+import ../helpers/checks { check_pairs }
+import ../helpers/fading_checks { check_fading, check_fading_pairs, check_zero_or_withheld }
+import ../helpers/formats { Saved, check_reads_back, read_saved }
+import ../helpers/merges { doubled, merged }
+import ../helpers/streams { History, Timed, all_at, zip }
+import ../helpers/summaries { fade, summarize, summarize_points }
 
-// The pairs (2, 10), (4, 6), (6, 3) and (9, 1).
+// The values 1 and 3, from before the sums had tails.
+const one_and_three = `{"count":2,"lowest":1,"highest":3,"center":[1,0],"squares":0.5,"cubes":0}`
+
+expect json.decode<Summary>(one_and_three).variance(:sample) == 2.0
+
+test "pairs that were written with no tails are read" {
+  pairs = summarize_points(zip([1.0, 3.0], [6.0, 2.0]))
+  y = `{"count":2,"lowest":2,"highest":6,"center":[1,0],"squares":0.5,"cubes":0}`
+  text = `{"x":` + one_and_three + `,"y":` + y + `,"products":-0.5}`
+  hex = "8333a78badf8b2e2000000000000e0bf86f1060b23252c0841a68545e4e2000000000000e03fe2000000"
+    + "000000f03fe2000000000000000062e2000000000000f03fe20000000000000000e20000000000000840"
+    + "0286f1060b23252c0841a68545e4e2000000000000e03fe20000000000000040e2000000000000000062"
+    + "e2000000000000f03fe20000000000000000e2000000000000184002"
+  expect read_saved<PairSummary>(Saved { text, hex }) == pairs
+}
+
+test "a plain summary that was written with tails and no carry is read" {
+  with_tails = one_and_three.replace("}", `,"tails":[0,0]}`)
+  expect json.decode<Summary>(with_tails) == summarize([1.0, 3.0])
+}
+
+// The pairs (2, 10), (4, 6), (6, 3) and (9, 1), with tails and no carry.
 const four_pairs = Saved {
   text: `{"x":{"count":4,"lowest":2,"highest":9,"center":[0.65625,0],"squares":0.41796875,`
     + `"cubes":0.032958984375,"tails":[0,0]},"y":{"count":4,"lowest":1,"highest":10,`
@@ -32,7 +55,38 @@ test "plain pairs give their answers, and can be added to, merged, written and r
   check_reads_back(both)
 }
 
-// With a half-life of 1: 19, 20 and 22 at time 0, and then 20 at each whole time up to 60.
+// These also pin down where periods start, which the written weights depend on.
+test "fading pairs that were written by the first version can be carried on with" {
+  text = `{"x":{"half_life":10,"count":2,"latest":5,"lowest":0,"highest":3,"anchor":0,`
+    + `"offset":{"digits":"1329227995784915872903807060280344574","exponent":-120},`
+    + `"varied_at":-5,"weight":{"digits":"704929597171888265604729564202795008",`
+    + `"exponent":-118},"squares":{"digits":"704929597171888265604729564202795007",`
+    + `"exponent":-117},"cubes":{"digits":"704929597171888265604729564202795005",`
+    + `"exponent":-117}},"y":{"half_life":10,"count":2,"latest":5,"lowest":1,"highest":4,`
+    + `"anchor":4,"offset":{"digits":"-1329227995784915872903807060280344574",`
+    + `"exponent":-120},"varied_at":-5,`
+    + `"weight":{"digits":"704929597171888265604729564202795008","exponent":-118},`
+    + `"squares":{"digits":"704929597171888265604729564202795007","exponent":-117},`
+    + `"cubes":{"digits":"-704929597171888265604729564202795005","exponent":-117}},`
+    + `"products":{"digits":"-704929597171888265604729564202795007","exponent":-117}}`
+  hex = "8333a78badf8b28292b6b7e6623ecd66fb66b6c3870138748b3603f1060b23252cab82c684a685598802c7"
+    + "19ce45e4e200000000000014408292b6b7e6621ecd66fb66b6c3871fffffffffffffffff3874e200000000"
+    + "000000008292b6b7e6621ecd66fb66b6c3871ffdffffffffffffff3874e200000000000014c0e200000000"
+    + "00002440e20000000000000840e200000000000000008292b6b7e6621effffffffffffff1ffeffffffffff"
+    + "ffff38778292b6b7e6621ece66fb66b6c387003875028b3603f1060b23252cab82c684a685598802c719ce"
+    + "45e4e200000000000014408292b6b7e6621ecd66fb66b6c3871fffffffffffffffff3874e2000000000000"
+    + "f03f8292b6b7e6623ecd66fb66b6c387033874e200000000000014c0e20000000000002440e20000000000"
+    + "001040e200000000000010408292b6b7e6623effffffffffffff0238778292b6b7e6621ece66fb66b6c387"
+    + "00387502"
+
+  var pairs = read_saved<FadingPairSummary>(Saved { text, hex })
+  pairs.add(2.0, 2.0, 12.0)
+  written = [Timed { x: 3.0, y: 1.0, time: -5.0 }, Timed { x: 0.0, y: 4.0, time: 5.0 }]
+  check_fading_pairs(pairs, 10.0, written + [Timed { x: 2.0, y: 2.0, time: 12.0 }])
+}
+
+// None of the fading summaries here has gross cubes. This one has a half-life of 1, and holds 19,
+// 20 and 22 at time 0, and then 20 at each whole time up to 60.
 const skewed_at_60 = Saved {
   text: `{"half_life":1,"count":63,"latest":60,"lowest":19,"highest":22,"anchor":20,`
     + `"offset":{"digits":"1329227995784915872327346307976920966","exponent":-181},`
@@ -91,7 +145,7 @@ const symmetric_at_1 = Saved {
     + "623e999999999999991f686666666666666638ef8292b6b7e6621e000000000000a000387504",
 }
 
-test "one that still had its digits gets no made-up skewness later" {
+test "a fading summary that still had its digits gets no made-up skewness later" {
   var summary = read_saved<FadingSummary>(symmetric_at_1)
   for time in 2..=500 {
     summary.add(20.0, F64(time))
@@ -110,3 +164,26 @@ const empty = Saved {
 }
 
 expect read_saved<FadingSummary>(empty) == FadingSummary(1.0)
+
+// Returns the summary as it's read after an earlier version has passed it on as JSON.
+fn without_gross_cubes(summary: FadingSummary) -> FadingSummary {
+  // They're the last field.
+  text = json.encode(summary)
+  (known_fields, _) = text.cut_text(`,"gross_cubes":`)
+  json.decode<FadingSummary>(known_fields + "}")
+}
+
+test "a summary with no gross cubes keeps its skewness, and reads back" (history: History) {
+  summary = fade(history.half_life(), history.readings())
+  older = without_gross_cubes(summary)
+  check_reads_back(older)
+
+  skewness = summary.skewness() catch _ { return }
+  expect older.skewness() == skewness
+}
+
+test "two with no gross cubes whose real skews cancel get no made-up skewness" {
+  high = fade(1.0, [(19.0, 0.0), (20.0, 0.0), (22.0, 0.0), (20.0, 300.0)])
+  low = fade(1.0, [(18.0, 0.0), (21.0, 0.0), (20.0, 0.0), (20.0, 300.0)])
+  check_zero_or_withheld(merged(without_gross_cubes(high), without_gross_cubes(low)))
+}

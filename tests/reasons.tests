@@ -12,6 +12,7 @@ const too_large = "too large for an F64, or lost in rounding"
 expect "{NoAnswer.too_large}" == too_large
 expect "{NoAnswer.too_few}" == "undefined, as there are too few measurements"
 expect "{Refusal.not_finite}" == "the measurement isn't a finite number"
+expect "{Refusal.not_finite_at(2)}" == "the record at index 2 has a measurement that isn't finite"
 expect "{Refusal.too_many}" == "a summary can't count more than 9223372036854775807 measurements"
 
 expect "{HalfLifeRefusal.different_half_lives}"

@@ -1,15 +1,15 @@
-// The height of a plain summary's line. The numbered examples are their owner's.
+// The height of a plain summary's line.
 
 import runstats { NoAnswer, PairSummary, Refusal }
-import ./helpers/checks { check_heights }
-import ./helpers/formats { read_back }
-import ./helpers/merges { merged }
-import ./helpers/streams { Point, Scatter, Shape, places_to_ask, stream, zip }
-import ./helpers/summaries { summarize_points }
+import ../helpers/checks { check_heights }
+import ../helpers/formats { read_back }
+import ../helpers/merges { merged }
+import ../helpers/streams { Point, Scatter, Shape, places_to_ask, stream, zip }
+import ../helpers/summaries { summarize_points }
 
 fn line_of(xs: [F64], ys: [F64]) -> PairSummary { summarize_points(zip(xs, ys)) }
 
-test "1: the line has a height inside and outside the measured range" {
+test "the line has a height inside and outside the measured range" {
   pairs = line_of([2.0, 4.0, 6.0], [10.0, 6.0, 2.0])
   expect pairs.height_at(5.0) == 4.0
   expect pairs.height_at(10.0) == -6.0
@@ -17,7 +17,7 @@ test "1: the line has a height inside and outside the measured range" {
   expect pairs.height_at(0.0) == 14.0 and pairs.intercept() == 14.0
 }
 
-test "2: the height is the same after a merge, and after reading back" {
+test "the height is the same after a merge, and after reading back" {
   whole = line_of([0.0, 1.0, 2.0], [0.0, 0.0, 3.0])
   first = line_of([0.0, 1.0], [0.0, 0.0])
   last = line_of([2.0], [3.0])
@@ -34,14 +34,14 @@ test "2: the height is the same after a merge, and after reading back" {
   expect pairs.height_at(2.0) == 2.5
 }
 
-test "5: with no line there's no height, even at an x that was measured" {
+test "with no line there's no height, even at an x that was measured" {
   expect PairSummary().height_at(3.0) fails NoAnswer.too_few
   expect line_of([3.0], [1.0]).height_at(3.0) fails NoAnswer.too_few
   expect line_of([3.0, 3.0], [1.0, 5.0]).height_at(each(3.0, 4.0)) fails NoAnswer.no_spread
   expect line_of([1.0, 2.0], [7.0, 7.0]).height_at(100.0) == 7.0
 }
 
-test "6: an x that isn't finite is refused, whether or not there's a line" {
+test "an x that isn't finite is refused, whether or not there's a line" {
   pairs =
     each(line_of([2.0, 4.0, 6.0], [10.0, 6.0, 2.0]), PairSummary(), line_of([3.0, 3.0], [1.0, 5.0]))
 

@@ -2,11 +2,11 @@
 
 import random
 import runstats { PairSummary, Summary }
-import ./helpers/checks { check_long_pairs }
-import ./helpers/formats { check_reads_back, read_back }
-import ./helpers/merges { doubled }
-import ./helpers/streams { Point, Shape, stream, zip }
-import ./helpers/summaries { summarize_points }
+import ../helpers/checks { check_long_pairs }
+import ../helpers/formats { check_reads_back, read_back }
+import ../helpers/merges { doubled, merged }
+import ../helpers/streams { Point, Shape, stream, zip }
+import ../helpers/summaries { summarize, summarize_points }
 
 test "two opposite glitches in a steady stream leave it with no skew" {
   var summary = Summary()
@@ -109,4 +109,26 @@ test "a height stays accurate in a long stream whose x values are adjacent F64s"
 
   expect pairs.height_at(low).is_near(0.0, 1e-13)
   expect pairs.height_at(low + step).is_near(1.0, 1e-13)
+}
+
+// The proof that there's always an answer stops at 10^13 measurements, and this goes far past it.
+test "a stream that's repeated a vast number of times keeps its statistics" {
+  once = summarize([2.0, 4.0, 4.0, 4.0, 5.0, 5.0, 7.0, 9.0])
+  var many = doubled(once, each(30, 45, 59))
+  many.merge(once)
+
+  n = F64(many.count)
+  expect many.mean() == 5.0
+  expect many.variance(:population).is_near(4.0, 1e-14)
+  expect many.variance(:sample).is_near(4.0 + 4.0 / n, 1e-14)
+  expect many.skewness(:population).is_near(0.65625, 1e-14)
+  expect many.skewness(:sample).is_near(0.65625 * (1.0 + 1.5 / n), 1e-14)
+}
+
+test "one measurement still counts beside 2^62 others" {
+  many = doubled(summarize([F64.max_value()]), 62)
+  both = merged(summarize([-F64.max_value()]), many)
+  expect both.mean() == F64.max_value()
+  expect (both.standard_deviation(:population) / F64.max_value()).is_near(1.0.ldexp(-30), 1e-24)
+  expect both.skewness(:population).is_near(-(1.0.ldexp(31)), 1e-5)
 }

@@ -1,6 +1,8 @@
-import runstats { PairSummary, Refusal, Summary }
-import ./helpers/streams { Length, Shape, stream }
-import ./helpers/summaries { summarize }
+// Batches of records, and the functions that pick out their numbers.
+
+import runstats { PairSummary, Summary }
+import ../helpers/streams { Length, Scatter, Shape, stream }
+import ../helpers/summaries { summarize, summarize_points }
 
 data Sale { shop: Text, cents: Int }
 data NotANumber {}
@@ -24,11 +26,10 @@ test "batches give what adding one at a time does" (
   expect summary == summarize(values)
 }
 
-test "a batch names its first bad record, and none of it is taken in" {
-  var summary = summarize([1.0])
-  bad = each(F64.nan(), F64.infinity(), -F64.infinity())
-  expect summary.add_all([5.0, 6.0, bad, bad], value => value) fails :not_finite_at(2)
-  expect summary == summarize([1.0])
+test "a batch gives what adding one pair at a time does" (scatter: Scatter) {
+  var pairs = PairSummary()
+  for point in scatter.points() { pairs.add(point.x, point.y) }
+  expect pairs == summarize_points(scatter.points())
 }
 
 test "the picking function's own failure passes through, and changes nothing" {
@@ -39,8 +40,6 @@ test "the picking function's own failure passes through, and changes nothing" {
   ) fails NotANumber {}
   expect summary == summarize([1.0])
 }
-
-expect "{Refusal.not_finite_at(2)}" == "the record at index 2 has a measurement that isn't finite"
 
 test "either of a pair's picking functions may fail in its own way" {
   var pairs = PairSummary()

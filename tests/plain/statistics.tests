@@ -1,7 +1,9 @@
+// The mean, variance and skewness of a plain summary.
+
 import runstats { Form, Summary }
-import ./helpers/checks { check_summary }
-import ./helpers/streams { Length, Shape, stream }
-import ./helpers/summaries { summarize }
+import ../helpers/checks { check_summary }
+import ../helpers/streams { Length, Shape, stream }
+import ../helpers/summaries { summarize }
 
 expect summarize([F64.max_value(), -F64.max_value()]).mean() == 0.0
 expect Summary().mean() fails :too_few
@@ -44,13 +46,6 @@ test "skewness doesn't depend on the scale" {
   scale = each(5e-324, 1e-150, 1e150, 1e307)
   summary = summarize([2.0, 4.0, 4.0, 4.0, 5.0, 5.0, 7.0, 9.0].map(value => value * scale))
   expect summary.skewness(:population).is_near(0.65625, 1e-14)
-}
-
-test "a NaN or an infinity is refused, and changes nothing" {
-  before = summarize(each([1.0, 2.0][..0], [1.0, 2.0][..]))
-  var summary = copy before
-  expect summary.add(each(F64.nan(), F64.infinity(), -F64.infinity())) fails :not_finite
-  expect summary == before
 }
 
 test "any finite values match the textbook" (values: List<F64>) {

@@ -25,7 +25,7 @@ test "a written summary is short, however many measurements it stands for" (scat
   }
 }
 
-test "so is a written fading summary" (history: History) {
+test "a written fading summary is short too" (history: History) {
   var pairs = fade_pairs(history.half_life(), history.pairs())
   for _ in 0..57 {
     expect bytes.encode(pairs.x).size <= 220 and json.encode(pairs.x).size <= 650

@@ -165,7 +165,7 @@ test "the sums are read up to the limits that README.md gives, and no further" {
   expect not is_read(Fields { ..four(), squares, cubes: sum(sign * 2.0 * just_over, power) })
 }
 
-test "so are the gross cubes" {
+test "the gross cubes are read up to their limit, and no further" {
   (squares, power) = each((sum(1.0), 0), (zero, -4000))
   fields = Fields { ..four(), squares, cubes: zero }
   expect is_read(Fields { ..fields, gross_cubes: each(zero, sum(2.0, power)) })

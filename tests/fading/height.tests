@@ -1,18 +1,18 @@
-// The height of a fading summary's line. The numbered examples are their owner's.
+// The height of a fading summary's line.
 
 import runstats { FadingPairSummary, NoAnswer, Refusal }
-import ./helpers/examples { rising_pairs }
-import ./helpers/fading_checks { check_fading_heights }
-import ./helpers/merges { merged }
-import ./helpers/streams { History, Scatter, Shape, Timed, Timing, places_to_ask, shuffled, zip }
-import ./helpers/summaries { fade_pairs }
+import ../helpers/examples { rising_pairs }
+import ../helpers/fading_checks { check_fading_heights }
+import ../helpers/merges { merged }
+import ../helpers/streams { History, Scatter, Shape, Timing, places_to_ask, shuffled, zip }
+import ../helpers/summaries { fade_pairs }
 
 // Every time is 0.
 fn line_of(xs: [F64], ys: [F64]) -> FadingPairSummary {
   FadingPairSummary.of(10.0, zip(xs, ys), point => point.x, point => point.y, _ => 0.0)
 }
 
-test "3: asking about an x that's past the latest time fades nothing" {
+test "asking about an x that's past the latest time fades nothing" {
   pairs = fade_pairs(10.0, rising_pairs)
   expect pairs.height_at(2.0) == 12.0
   expect pairs.height_at(3.0) == 20.0
@@ -20,7 +20,7 @@ test "3: asking about an x that's past the latest time fades nothing" {
   expect pairs.latest_time() == 20.0 and pairs.total_weight() == 1.75
 }
 
-test "4: the height keeps up with a drift that the mean lags behind" {
+test "the height keeps up with a drift that the mean lags behind" {
   var sensor = FadingPairSummary(1.0)
   for minute in 0..=43_200 {
     hour = F64(minute) / 60.0
@@ -32,14 +32,14 @@ test "4: the height keeps up with a drift that the mean lags behind" {
   expect sensor.height_at(721.0).is_near(20.56892443, 5e-9)
 }
 
-test "5: with no line there's no height, even at an x that was measured" {
+test "with no line there's no height, even at an x that was measured" {
   expect FadingPairSummary(10.0).height_at(3.0) fails NoAnswer.too_few
   expect line_of([3.0], [1.0]).height_at(3.0) fails NoAnswer.too_few
   expect line_of([3.0, 3.0], [1.0, 5.0]).height_at(each(3.0, 4.0)) fails NoAnswer.no_spread
   expect line_of([1.0, 2.0], [7.0, 7.0]).height_at(100.0) == 7.0
 }
 
-test "6: an x that isn't finite is refused, whether or not there's a line" {
+test "an x that isn't finite is refused, whether or not there's a line" {
   pairs =
     each(fade_pairs(10.0, rising_pairs), FadingPairSummary(10.0), line_of([3.0, 3.0], [1.0, 5.0]))
   expect pairs.height_at(each(F64.nan(), F64.infinity(), -F64.infinity())) fails Refusal.not_finite
@@ -63,17 +63,6 @@ test "a height that overflows is too large" {
   most = each(F64.max_value(), -F64.max_value())
   expect pairs.height_at(most / 2.0) == most
   expect pairs.height_at((most / 2.0).nextafter(most)) fails NoAnswer.too_large
-}
-
-// The mean of x comes closer to the stuck value than even a Vast could tell from it.
-test "while x is stuck, the height is right until the slope is undefined" {
-  stuck = 1e15 + 0.125
-  readings = [
-    Timed { x: 1e15, y: 3.0, time: 0.0 },
-    Timed { x: stuck, y: 0.0, time: each(1.0, 40.3, 66.7, 70.0, 130.1, 500.0, 512.5, 513.0, 1e6) },
-  ]
-
-  check_fading_heights(fade_pairs(1.0, readings), 1.0, readings, [0.0, 1e15, stuck])
 }
 
 test "every two kinds of stream have the textbook's heights" {

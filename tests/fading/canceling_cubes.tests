@@ -1,13 +1,13 @@
 // As a reading fades, its cube can come to dwarf the variance. If such cubes cancel, what's left of
-// them may be only rounding. The numbered examples are their owner's.
+// them may be only rounding, which mustn't be given as a skewness.
 
 import random
 import runstats { FadingPairSummary, FadingSummary }
-import ./helpers/fading_checks { check_fading_pairs, check_zero_or_withheld }
-import ./helpers/formats { Format, read_back }
-import ./helpers/merges { merged }
-import ./helpers/streams { Reading, Timed, all_at, shuffled }
-import ./helpers/summaries { fade, fade_pairs }
+import ../helpers/fading_checks { check_fading_pairs, check_zero_or_withheld }
+import ../helpers/formats { Format, read_back }
+import ../helpers/merges { merged }
+import ../helpers/streams { Reading, Timed, all_at, shuffled }
+import ../helpers/summaries { fade, fade_pairs }
 
 // Adds 20 at each whole time after the latest one.
 fn settled(start: FadingSummary, until: Int) -> FadingSummary {
@@ -16,7 +16,7 @@ fn settled(start: FadingSummary, until: Int) -> FadingSummary {
   summary
 }
 
-// Checks the first case, at one of the times in `ends`.
+// Checks a summary of 19, 20 and 21 at time 0, which has settled until one of the times in `ends`.
 fn check_symmetric(summary: FadingSummary) {
   time = summary.latest_time()
   if time == 30.0 {
@@ -43,17 +43,17 @@ const orders: List<[F64; 3]> = [
   [21.0, 20.0, 19.0],
 ]
 
-test "1: a sensor that settles after symmetric values has no made-up skewness" {
+test "a sensor that settles after symmetric values has no made-up skewness" {
   check_symmetric(settled(fade(1.0, all_at(0.0, each(orders))), each(ends)))
 }
 
-test "1: nor has either half of a summary of pairs" {
+test "neither half of a summary of such pairs has a made-up skewness" {
   var pairs = FadingPairSummary.of(1.0, each(orders), value => value, value => value, _ => 0.0)
   for time in 1..=each(ends) { pairs.add(20.0, 20.0, F64(time)) }
   check_symmetric(each(pairs.x, pairs.y))
 }
 
-test "1: nor if the first three come in by a merge" {
+test "symmetric values that come in by a merge give no made-up skewness" {
   start = fade(1.0, all_at(0.0, each(orders)))
   rest = fade(1.0, [(20.0, 1.0)])
   end = each(ends)
@@ -61,20 +61,20 @@ test "1: nor if the first three come in by a merge" {
   check_symmetric(settled(merged(rest, start), end))
 }
 
-test "1: nor if it's written and read back" {
+test "symmetric values that were written and read back give no made-up skewness" {
   written = settled(fade(1.0, all_at(0.0, each(orders))), 1)
   start = read_back(written, each(Format.all))
   check_symmetric(settled(start, each(ends)))
 }
 
-test "2: a huge skewness that's real is still given" {
+test "a huge skewness that's real is still given" {
   start = fade(1.0, all_at(0.0, [19.0, 20.0, 22.0]))
   expect settled(start, 10).skewness().is_near(28.31543293, 1e-8)
   expect settled(start, 60).skewness().is_near(950_731_539.2, 0.1)
   expect settled(start, 300).skewness().is_near(1.263738978e45, 1e36)
 }
 
-test "3: opposite wild readings give no made-up skewness, and then fade" {
+test "opposite wild readings give no made-up skewness, and then fade" {
   var summary = fade(1.0, all_at(0.0, [-3.4e38, 0.0, 3.4e38]))
   for time in 1..=500 {
     summary.add_all([-1.0, 1.0], value => value, _ => F64(time))
@@ -84,7 +84,7 @@ test "3: opposite wild readings give no made-up skewness, and then fade" {
   }
 }
 
-test "4: the skewness is back as soon as the sensor moves" {
+test "the skewness is back as soon as the sensor moves" {
   var summary = settled(fade(1.0, all_at(0.0, each(orders))), 300)
   summary.add_all([301.0, 302.0], _ => 23.0, time => time)
   expect summary.mean() == 22.25 and summary.variance() == 1.6875

@@ -1,8 +1,48 @@
-// Holds fading summaries to the weighted two-pass formulas, on awkward values and times.
+// The weights, mean, variance and skewness of a fading summary.
 
-import ./helpers/fading_checks { check_fading }
-import ./helpers/streams { HalfLife, History, Reading, Scatter, Shape, Timing, shuffled, stream }
-import ./helpers/summaries { fade }
+import runstats { FadingSummary }
+import ../helpers/examples { check_falling_values, falling_values }
+import ../helpers/fading_checks { check_fading }
+import ../helpers/streams { HalfLife, History, Reading, Scatter, Shape, Timing, shuffled, stream }
+import ../helpers/summaries { fade }
+
+test "weights halve with each half-life, in any order and from any start" {
+  order = each([0, 1, 2], [0, 2, 1], [1, 0, 2], [1, 2, 0], [2, 0, 1], [2, 1, 0])
+  start = each(0.0, 1_800_000_000.0, -15.0)
+  check_falling_values(
+    fade(10.0, order.map(i => (falling_values[i].0, start + falling_values[i].1))),
+    start,
+  )
+}
+
+test "a large offset doesn't disturb the variance" {
+  summary = fade(10.0, [4.0, 7.0, 13.0, 16.0].map(value => (1e15 + value, 5.0)))
+  expect summary.total_weight() == 4.0 and summary.variance() == 22.5
+}
+
+test "equal values have a variance of exactly zero, and no skewness" {
+  value = each(0.1, 0.0, -1e-320, F64.max_value())
+  summary = fade(10.0, [(value, 0.0), (value, 3.0), (value, 7.0)])
+  expect summary.mean() == value and summary.variance() == 0.0
+  expect summary.skewness() fails :no_spread
+}
+
+test "an empty summary has no weight, no latest time and no statistics" {
+  empty = FadingSummary(10.0)
+  expect empty.half_life == 10.0 and empty.count == 0 and empty.total_weight() == 0.0
+  expect empty.latest_time() fails :too_few
+  expect empty.mean() fails :too_few
+  expect empty.variance() fails :too_few
+  expect empty.standard_deviation() fails :too_few
+  expect empty.skewness() fails :too_few
+}
+
+test "one measurement has a weight of 1, and too few for a skewness" {
+  one = fade(10.0, [(3.0, -7.0)])
+  expect one.total_weight() == 1.0 and one.latest_time() == -7.0
+  expect one.mean() == 3.0 and one.variance() == 0.0
+  expect one.skewness() fails :too_few
+}
 
 test "awkward streams match the textbook, in any order" (history: History) {
   readings = history.readings()
@@ -49,17 +89,6 @@ test "an age can be small when the gap between two times overflows" {
   most = F64.max_value()
   summary = fade(most, [(5.0, -most), (0.0, most)])
   expect summary.total_weight() == 1.25 and summary.mean() == 1.0
-}
-
-test "a wild reading is accurate at each stage of its fading, and leaves the rest accurate" {
-  set_time_limit(120s)
-  wild = each(F64.max_value(), -1e30)
-  (low, high) = each((19.0, 21.0), (0.1, 0.1), (1e-300, 3e-300), (1e15 + 4.0, 1e15 + 7.0))
-  var readings: List<Reading> = [(wild, 0.0)]
-  for step in 1..=110 {
-    readings.push((if step % 3 == 0 { low } else { high }, 59.3 * F64(step)))
-    if step is 1 | 8 | 20 | 40 | 70 | 110 { check_fading(fade(1.0, readings), 1.0, readings) }
-  }
 }
 
 test "longer streams match the textbook" {

@@ -7,13 +7,14 @@ pub module
 
 must not panic
 
+import ./src/count
 import ./src/fading_pair_summary
 import ./src/fading_summary
 import ./src/pair_summary
 import ./src/problems
 import ./src/summary
 
-pub type Count = summary.Count
+pub type Count = count.Count
 pub type Summary = summary.Summary
 pub type PairSummary = pair_summary.PairSummary
 pub type FadingSummary = fading_summary.FadingSummary

@@ -4,9 +4,9 @@
 
 import bytes { Bytes }
 import json { Json }
+import ./count { Count }
 import ./periods { is_half_life, periods_between, weight_in_period }
 import ./problems { HalfLifeRefusal, NoAnswer, Refusal, in_range }
-import ./summary { Count }
 import ./vast { Bits, Halvings, Vast }
 
 pub type FadingSummary {

@@ -2,10 +2,11 @@
 
 import bytes { Bytes }
 import json { Json }
+import ./count { Count }
 import ./problems { NoAnswer, Refusal, in_range }
 import ./summary {
-  Count, Form, Summary, between_groups, combine, cubes_add, cubes_limit, is_bounded_sum,
-  is_no_larger, proved_count, ratio_is_a_fraction, shrinks,
+  Form, Summary, between_groups, combine, cubes_add, cubes_limit, is_bounded_sum, is_no_larger,
+  proved_count, ratio_is_a_fraction, shrinks,
 }
 import ./vast { Vast }
 import ./wide { Wide }

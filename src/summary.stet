@@ -8,11 +8,10 @@ part summary_lemmas
 
 import bytes { Bytes }
 import json { Json }
+import ./count { Count }
 import ./problems { NoAnswer, Refusal, in_range }
 import ./vast { Vast }
 import ./wide { Wide }
-
-pub type Count = Int where it >= 0
 
 // The proofs that no sum overflows allow for the worst rounding at every step, so they stop at this
 // count. The code has no such limit.

@@ -1,5 +1,7 @@
 // The summary of a stream of (x, y) pairs.
 
+part pair_summary/lemmas
+
 import bytes { Bytes }
 import json { Json }
 import ./count { Count }
@@ -70,7 +72,7 @@ pub fn PairSummary.add_all<T: Any, E>(
 
   var draft = self
   for index, record in records {
-    // The prover can do without these, but they say what the lemmas below keep true.
+    // The prover can do without these, but they say what the lemma below keeps true.
     invariant draft.x.spans(@x.ends() + records[..index].map(seen => pick_x(seen)))
     invariant draft.y.spans(@y.ends() + records[..index].map(seen => pick_y(seen)))
 
@@ -78,40 +80,11 @@ pub fn PairSummary.add_all<T: Any, E>(
     y = pick_y(record)
     spec before = draft
     draft.add(x, y) catch reason { fail reason.at(index) }
-
-    // These keep the prover from looking inside `add`, which makes its search much longer.
-    proof spans_one_more(
-      before.x,
-      draft.x,
-      @x.ends(),
-      records[..index].map(seen => pick_x(seen)),
-      x,
-    )
-    proof spans_one_more(
-      before.y,
-      draft.y,
-      @y.ends(),
-      records[..index].map(seen => pick_y(seen)),
-      y,
-    )
-    prove identical(
-      records[..index + 1].map(seen => pick_x(seen)),
-      records[..index].map(seen => pick_x(seen)) + [x],
-    )
-    prove identical(
-      records[..index + 1].map(seen => pick_y(seen)),
-      records[..index].map(seen => pick_y(seen)) + [y],
-    )
+    proof spans_one_more(before.x, draft.x, @x.ends(), records, index, seen => pick_x(seen))
+    proof spans_one_more(before.y, draft.y, @y.ends(), records, index, seen => pick_y(seen))
   }
 
   self = draft
-}
-
-proof fn spans_one_more(before: Summary, after: Summary, ends: [F64], values: [F64], value: F64) {
-  require before.spans(ends + values), after.spans(before.ends() + [value])
-  require (before.count == 0) == ((ends + values).size == 0)
-
-  claim after.spans(ends + (values + [value]))
 }
 
 // Takes in all that another summary stands for, in constant time.
@@ -234,27 +207,6 @@ fn PairSummary.products_in(self, x_unit: F64, y_unit: F64) -> Wide {
   proof shrinks(@products, @x.unit() / x_unit)
   proof shrinks(@products.times(@x.unit() / x_unit), @y.unit() / y_unit)
   @products.times(@x.unit() / x_unit).times(@y.unit() / y_unit)
-}
-
-// Joining two groups keeps the sum of products bounded. In an update, the first may be empty.
-proof fn products_add(a: Wide, b: Wide, x_gap: F64, y_gap: F64, a_count: Count, b_count: Count) {
-  spec growth = between_groups(x_gap * y_gap, a_count, b_count)
-  spec is_covered = b_count >= 1
-    and a_count + b_count <= proved_count
-    and x_gap.abs() <= 5.1
-    and y_gap.abs() <= 5.1
-    and (if a_count == 0 { a == Wide {} } else { is_bounded_sum(a, cubes_limit, a_count) })
-    and is_bounded_sum(b, cubes_limit, b_count)
-
-  claim if is_covered {
-    is_bounded_sum(a.plus(growth), cubes_limit, a_count + b_count)
-  }
-
-  claim if is_covered and a_count >= 1 {
-    is_bounded_sum(a.plus(b.head + growth), cubes_limit, a_count + b_count)
-  }
-
-  if is_covered and a_count >= 1 { cubes_add(a, b, growth, a_count, b_count) }
 }
 
 // What a summary of pairs is written as. Older ones have no tail.

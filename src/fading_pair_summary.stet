@@ -140,7 +140,7 @@ pub fn FadingPairSummary.intercept(self) -> F64 fails NoAnswer {
   claim if @x.count >= 2 and @x.lowest == @x.highest { fails :no_spread }
   claim if succeeds { result.is_finite() }
 
-  in_range(@y.center().minus(@x.over_squares(@products).times(@x.center())).to_float())
+  in_range(@y.vast_mean().minus(@x.over_squares(@products).times(@x.vast_mean())).to_float())
 }
 
 // The height of that line at any finite x, which isn't a time, so nothing fades. It's defined
@@ -152,7 +152,7 @@ pub fn FadingPairSummary.height_at(self, x: F64) -> F64 fails Refusal | NoAnswer
   claim if succeeds { result.is_finite() }
 
   if not x.is_finite() { fail Refusal.not_finite }
-  in_range(@y.center().plus(@x.over_squares(@products).times(@x.deviation_of(x))).to_float())
+  in_range(@y.vast_mean().plus(@x.over_squares(@products).times(@x.deviation_of(x))).to_float())
 }
 
 fn FadingPairSummary.take_in(edit self, other: FadingPairSummary) fails Refusal {

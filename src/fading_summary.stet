@@ -140,7 +140,7 @@ pub fn FadingSummary.mean(self) -> F64 fails NoAnswer {
   claim if succeeds { result.is_finite() and @lowest <= result <= @highest }
 
   if @count == 0 { fail :too_few }
-  @center().to_float().clamp(@lowest, @highest)
+  @vast_mean().to_float().clamp(@lowest, @highest)
 }
 
 // The weighted average of the squared deviations. There's no sample form.

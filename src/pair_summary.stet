@@ -7,8 +7,8 @@ import json { Json }
 import ./count { Count }
 import ./problems { NoAnswer, Refusal, in_range }
 import ./summary {
-  Form, Summary, between_groups, combine, cubes_add, cubes_limit, is_bounded_sum, is_no_larger,
-  proved_count, ratio_is_a_fraction, shrinks,
+  Form, Summary, between_groups, combine, is_bounded_sum, is_no_larger, proved_count,
+  ratio_is_a_fraction, shrinks, signed_sum_limit, signed_sums_add,
 }
 import ./vast { Vast }
 import ./wide { Wide }
@@ -23,8 +23,8 @@ pub type PairSummary {
   claim @x.count == @y.count
   claim if @x.count == 0 { identical(@products, Wide {}) }
 
-  // The sum is never a NaN or an infinity. The limit on a sum of cubes is loose enough for it too.
-  claim if 1 <= @x.count <= proved_count { is_bounded_sum(@products, cubes_limit, @x.count) }
+  // The sum is never a NaN or an infinity.
+  claim if 1 <= @x.count <= proved_count { is_bounded_sum(@products, signed_sum_limit, @x.count) }
 
 // Returns the summary of no pairs.
 pub fn PairSummary.new() -> PairSummary { PairSummary {} }
@@ -225,7 +225,7 @@ pub PairSummary is StandIn {
     WrittenPairs { x, y, products, products_tail } = written
 
     // This is the Cauchy-Schwarz inequality, which says that a correlation is between -1 and 1.
-    limit = (x.squares.head * y.squares.head).sqrt() * (1.0 + rounding_allowance(x.count))
+    limit = (x.squares.head * y.squares.head).sqrt() * (1.0 + correlation_allowance(x.count))
     is_plausible =
       x.count == y.count and products.abs() <= limit and products + products_tail == products
     if not is_plausible { return none }
@@ -236,4 +236,4 @@ pub PairSummary is StandIn {
 
 // Returns how far past 1 a correlation may be. In older summaries, which have no tails, each pair
 // could add its own rounding, so a fixed allowance would refuse that of a long stream.
-fn rounding_allowance(count: Count) -> F64 { min(1e-13 + F64(count) * 1e-15, 0.25) }
+fn correlation_allowance(count: Count) -> F64 { min(1e-13 + F64(count) * 1e-15, 0.25) }

@@ -50,7 +50,7 @@ pub type Summary {
     is_bounded_mean(@center, @count)
       and is_bounded_carry(@carry)
       and is_bounded_sum(@squares, squares_limit, @count)
-      and is_bounded_sum(@cubes, cubes_limit, @count)
+      and is_bounded_sum(@cubes, signed_sum_limit, @count)
   }
 
 // Returns the summary of no measurements.

@@ -16,7 +16,8 @@ fn FadingSummary.cubes_scale(self) -> Vast {
   if for_one.is_at_most(@cubes.abs()) { @cubes.abs() } else { for_one }
 }
 
-internal fn FadingSummary.center(self) -> Vast { Vast(@anchor).plus(@offset) }
+// Returns the mean with all of its digits.
+internal fn FadingSummary.vast_mean(self) -> Vast { Vast(@anchor).plus(@offset) }
 
 // Returns how far a finite value is above the mean. The anchor goes first, since it subtracts
 // exactly when the value is close.
@@ -31,7 +32,9 @@ internal fn FadingSummary.average(self, sum: Vast) -> Vast fails NoAnswer {
 }
 
 // If the values have all been equal for more than this many periods, they count as having no
-// spread. What's left of it is so faint that a skewness could be nothing but rounding.
+// spread. Their sum of squares would fade to 0 in the end, but at an age that depends on their
+// size. This ends skewness and the line well before that, and at the same age for any values.
+// README.md promises that it's past 500 half-lives, and by 513.
 const spread_periods = 512
 
 // Skewness and the line both divide by the sum of squares, and so need two different values.

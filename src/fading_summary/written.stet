@@ -115,13 +115,13 @@ fn FadingSummary.is_plausible(self) -> Bool {
   }
 
   width = Vast(@highest).minus(Vast(@lowest))
-  cubes_limit = width.times(@padded_squares())
+  most_real_cubes = width.times(@padded_squares())
   @count >= 2
-    and @lowest <= @center().to_float() <= @highest
+    and @lowest <= @vast_mean().to_float() <= @highest
     and @squares.is_at_most(@weight.times(width.squared()).halved(1))
-    and @cubes.abs().halved(1).is_at_most(cubes_limit)
+    and @cubes.abs().halved(1).is_at_most(most_real_cubes)
     and @gross_cubes.digits >= 0
-    and @gross_cubes.halved(1).is_at_most(cubes_limit)
+    and @gross_cubes.halved(1).is_at_most(most_real_cubes)
 }
 
 // The sum of squares may fade to 0 before a sum that it limits does, so this leaves room for that.

@@ -31,16 +31,16 @@ proof fn products_add(a: Wide, b: Wide, x_gap: F64, y_gap: F64, a_count: Count, 
     and a_count + b_count <= proved_count
     and x_gap.abs() <= 5.1
     and y_gap.abs() <= 5.1
-    and (if a_count == 0 { a == Wide {} } else { is_bounded_sum(a, cubes_limit, a_count) })
-    and is_bounded_sum(b, cubes_limit, b_count)
+    and (if a_count == 0 { a == Wide {} } else { is_bounded_sum(a, signed_sum_limit, a_count) })
+    and is_bounded_sum(b, signed_sum_limit, b_count)
 
   claim if is_covered {
-    is_bounded_sum(a.plus(growth), cubes_limit, a_count + b_count)
+    is_bounded_sum(a.plus(growth), signed_sum_limit, a_count + b_count)
   }
 
   claim if is_covered and a_count >= 1 {
-    is_bounded_sum(a.plus(b.head + growth), cubes_limit, a_count + b_count)
+    is_bounded_sum(a.plus(b.head + growth), signed_sum_limit, a_count + b_count)
   }
 
-  if is_covered and a_count >= 1 { cubes_add(a, b, growth, a_count, b_count) }
+  if is_covered and a_count >= 1 { signed_sums_add(a, b, growth, a_count, b_count) }
 }

@@ -26,9 +26,9 @@ internal spec fn is_bounded_mean(center: Wide, count: Count) -> Bool {
 
 internal spec fn is_bounded_carry(carry: F64) -> Bool { carry.abs() <= 2e-15 }
 
-// How much of each sum there may be for each measurement.
+// How much of each sum there may be for each measurement. A signed sum is one of cubes or products.
 internal const squares_limit = 1e15
-internal const cubes_limit = 1e32
+internal const signed_sum_limit = 1e32
 
 // Taking off a half leaves room for what a sum gains when two groups are joined.
 internal spec fn is_bounded_sum(sum: Wide, limit: F64, count: Count) -> Bool {

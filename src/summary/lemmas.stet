@@ -83,7 +83,7 @@ proof fn limits_grow(count: Count) {
   claim if count < proved_count {
     F64(count) * 5e-14 <= F64(count + 1) * 5e-14
       and squares_limit * (F64(count) - 0.5) <= squares_limit * (F64(count + 1) - 0.5)
-      and cubes_limit * (F64(count) - 0.5) <= cubes_limit * (F64(count + 1) - 0.5)
+      and signed_sum_limit * (F64(count) - 0.5) <= signed_sum_limit * (F64(count + 1) - 0.5)
   }
 }
 
@@ -110,7 +110,7 @@ proof fn update_stays_bounded(
     is_bounded_mean(center, count - 1)
       and is_bounded_carry(carry)
       and is_bounded_sum(squares, squares_limit, count - 1)
-      and is_bounded_sum(cubes, cubes_limit, count - 1)
+      and is_bounded_sum(cubes, signed_sum_limit, count - 1)
   }
 
   spec gap = Wide { head: value }.minus(center)
@@ -124,7 +124,9 @@ proof fn update_stays_bounded(
     is_bounded_sum(squares.grown_by(growth), squares_limit, count)
   }
 
-  claim if count <= proved_count { is_bounded_sum(cubes.plus(cubes_growth), cubes_limit, count) }
+  claim if count <= proved_count {
+    is_bounded_sum(cubes.plus(cubes_growth), signed_sum_limit, count)
+  }
 
   if count == 1 {
     prove growth == 0.0
@@ -133,7 +135,7 @@ proof fn update_stays_bounded(
     prove cubes_growth.abs() <= 1e31
     means_join(center, carry, Wide { head: value }, count - 1, 1)
     squares_add(squares, Wide {}, growth, count - 1, 1)
-    cubes_add(cubes, Wide {}, cubes_growth, count - 1, 1)
+    signed_sums_add(cubes, Wide {}, cubes_growth, count - 1, 1)
   }
 }
 
@@ -156,7 +158,7 @@ proof fn combine_stays_bounded(a: Summary, b: Summary) {
   }
 
   claim if count <= proved_count {
-    is_bounded_sum(a.cubes.plus(b.cubes.head + cubes_growth), cubes_limit, count)
+    is_bounded_sum(a.cubes.plus(b.cubes.head + cubes_growth), signed_sum_limit, count)
   }
 
   if count <= proved_count {
@@ -165,7 +167,7 @@ proof fn combine_stays_bounded(a: Summary, b: Summary) {
     prove (growth * step * F64(a.count - b.count)).abs() <= 1e30
     means_join(a.center, a.carry, b.center, a.count, b.count)
     squares_add(a.squares, b.squares, growth, a.count, b.count)
-    cubes_add(a.cubes, b.cubes, cubes_growth, a.count, b.count)
+    signed_sums_add(a.cubes, b.cubes, cubes_growth, a.count, b.count)
   }
 }
 
@@ -197,12 +199,12 @@ proof fn squares_add(a: Wide, b: Wide, gain: F64, a_count: Count, b_count: Count
   claim is_bounded_sum(a.grown_by(gain), squares_limit, a_count + b_count)
 }
 
-internal proof fn cubes_add(a: Wide, b: Wide, gain: F64, a_count: Count, b_count: Count) {
+internal proof fn signed_sums_add(a: Wide, b: Wide, gain: F64, a_count: Count, b_count: Count) {
   require a_count >= 1, b_count >= 1, a_count + b_count <= proved_count, gain.abs() <= 2e31
-  require is_bounded_sum(a, cubes_limit, a_count), is_bounded_sum(b, cubes_limit, b_count)
+  require is_bounded_sum(a, signed_sum_limit, a_count), is_bounded_sum(b, signed_sum_limit, b_count)
 
-  claim is_bounded_sum(a.plus(b.head + gain), cubes_limit, a_count + b_count)
-  claim is_bounded_sum(a.plus(gain), cubes_limit, a_count + b_count)
+  claim is_bounded_sum(a.plus(b.head + gain), signed_sum_limit, a_count + b_count)
+  claim is_bounded_sum(a.plus(gain), signed_sum_limit, a_count + b_count)
 }
 
 // 1.1e28 is more than any bounded sum of squares.

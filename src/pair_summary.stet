@@ -7,7 +7,7 @@ import json { Json }
 import ./count { Count }
 import ./problems { NoAnswer, Refusal, in_range }
 import ./summary {
-  Form, Summary, between_groups, combine, is_bounded_sum, is_no_larger, proved_count,
+  Form, Summary, between_groups, combine, gap_limit, is_bounded_sum, is_no_larger, proved_count,
   ratio_is_a_fraction, shrinks, signed_sum_limit, signed_sums_add,
 }
 import ./vast { Vast }
@@ -187,7 +187,7 @@ fn combine_pairs(a: PairSummary, b: PairSummary) -> PairSummary {
   a_products = a.products_in(x.unit(), y.unit())
   b_products = b.products_in(x.unit(), y.unit())
   prove x.unit().is_finite() and y.unit().is_finite()
-  prove if x.count <= proved_count { x_gap.abs() <= 5.1 and y_gap.abs() <= 5.1 }
+  prove if x.count <= proved_count { x_gap.abs() <= gap_limit and y_gap.abs() <= gap_limit }
   proof products_add(a_products, b_products, x_gap, y_gap, a.count(), b.count())
   PairSummary { x, y, products: a_products.plus(b_products.head + growth) }
 }

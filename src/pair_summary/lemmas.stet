@@ -29,8 +29,8 @@ proof fn products_add(a: Wide, b: Wide, x_gap: F64, y_gap: F64, a_count: Count, 
   spec growth = between_groups(x_gap * y_gap, a_count, b_count)
   spec is_covered = b_count >= 1
     and a_count + b_count <= proved_count
-    and x_gap.abs() <= 5.1
-    and y_gap.abs() <= 5.1
+    and x_gap.abs() <= gap_limit
+    and y_gap.abs() <= gap_limit
     and (if a_count == 0 { a == Wide {} } else { is_bounded_sum(a, signed_sum_limit, a_count) })
     and is_bounded_sum(b, signed_sum_limit, b_count)
 

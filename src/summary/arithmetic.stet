@@ -7,7 +7,7 @@ part of summary
 internal inline fn Summary.update(edit self, value: F64) -> F64 {
   require @count < Int.max_value(), value.is_finite()
 
-  claim if @count <= proved_count { result.abs() <= 5.1 }
+  claim if @count <= proved_count { result.abs() <= gap_limit }
   claim @unit() >= (old self).unit()
 
   proof limits_grow(@count)
@@ -77,8 +77,8 @@ internal fn combine(larger: Summary, smaller: Summary) -> Summary {
 // product of the gaps between their means.
 internal fn between_groups(gaps: F64, a: Count, b: Count) -> F64 {
   claim if result < 0.0 { gaps < 0.0 }
-  claim if gaps.abs() <= 30.0 and a <= proved_count and 1 <= b <= proved_count {
-    result.abs() <= 4e14
+  claim if gaps.abs() <= gaps_product_limit and a <= proved_count and 1 <= b <= proved_count {
+    result.abs() <= growth_limit
   }
 
   gaps * (F64(a) * F64(b)) / (F64(a) + F64(b))
@@ -139,7 +139,7 @@ internal fn Summary.gap_to(self, other: Summary, unit: F64) -> F64 {
       and unit.is_finite()
       and unit >= @unit()
       and unit >= other.unit() {
-    result.abs() <= 5.1
+    result.abs() <= gap_limit
   }
 
   proof means_are_close(@center_in(unit), other.center_in(unit), @count, other.count)

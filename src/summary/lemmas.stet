@@ -53,7 +53,8 @@ internal proof fn ratio_is_a_fraction(unit: F64, larger: F64) {
 
 // A change of unit multiplies a sum by the ratio once for each power.
 internal proof fn shrinks(sum: Wide, ratio: F64) {
-  spec is_covered = 0.0 <= ratio <= 1.0 and sum.head.abs() <= 1e58 and sum.tail.abs() <= 1e58
+  spec is_covered =
+    0.0 <= ratio <= 1.0 and sum.head.abs() <= any_sum_limit and sum.tail.abs() <= any_sum_limit
 
   claim if is_covered {
     is_no_larger(sum.times(ratio), sum)
@@ -68,7 +69,7 @@ internal proof fn shrinks(sum: Wide, ratio: F64) {
 }
 
 proof fn shrinks_once(sum: F64, ratio: F64) {
-  require 0.0 <= ratio <= 1.0, sum.abs() <= 1e58
+  require 0.0 <= ratio <= 1.0, sum.abs() <= any_sum_limit
 
   claim (sum * ratio).abs() <= sum.abs()
 
@@ -118,7 +119,7 @@ proof fn update_stays_bounded(
   spec growth = between_groups(gap * gap, count - 1, 1)
   spec cubes_growth = growth * step * F64(count - 2) - 3.0 * step * squares.head
 
-  claim if count <= proved_count { gap.abs() <= 5.1 }
+  claim if count <= proved_count { gap.abs() <= gap_limit }
   claim if count <= proved_count { moves_in_bounds(center, step + carry, count) }
   claim if count <= proved_count {
     is_bounded_sum(squares.grown_by(growth), squares_limit, count)
@@ -131,8 +132,8 @@ proof fn update_stays_bounded(
   if count == 1 {
     prove growth == 0.0
   } else if count <= proved_count {
-    prove gap.abs() <= 5.1 and step.abs() <= 5.2 and growth.abs() <= 4e14
-    prove cubes_growth.abs() <= 1e31
+    prove gap.abs() <= gap_limit and step.abs() <= step_limit and growth.abs() <= growth_limit
+    prove cubes_growth.abs() <= cubes_term_limit
     means_join(center, carry, Wide { head: value }, count - 1, 1)
     squares_add(squares, Wide {}, growth, count - 1, 1)
     signed_sums_add(cubes, Wide {}, cubes_growth, count - 1, 1)
@@ -162,9 +163,9 @@ proof fn combine_stays_bounded(a: Summary, b: Summary) {
   }
 
   if count <= proved_count {
-    prove gap.abs() <= 5.1 and step.abs() <= 5.2 and growth.abs() <= 4e14
-    prove (3.0 * step * imbalance).abs() <= 1e31
-    prove (growth * step * F64(a.count - b.count)).abs() <= 1e30
+    prove gap.abs() <= gap_limit and step.abs() <= step_limit and growth.abs() <= growth_limit
+    prove (3.0 * step * imbalance).abs() <= cubes_term_limit
+    prove (growth * step * F64(a.count - b.count)).abs() <= lopsidedness_limit
     means_join(a.center, a.carry, b.center, a.count, b.count)
     squares_add(a.squares, b.squares, growth, a.count, b.count)
     signed_sums_add(a.cubes, b.cubes, cubes_growth, a.count, b.count)
@@ -175,7 +176,7 @@ proof fn means_are_close(a: Wide, b: Wide, a_count: Count, b_count: Count) {
   claim if a_count + b_count <= proved_count
       and is_bounded_mean(a, a_count)
       and is_bounded_mean(b, b_count) {
-    b.minus(a).abs() <= 5.1
+    b.minus(a).abs() <= gap_limit
   }
 }
 
@@ -192,7 +193,7 @@ proof fn means_join(a: Wide, carry: F64, b: Wide, a_count: Count, b_count: Count
 
 proof fn squares_add(a: Wide, b: Wide, gain: F64, a_count: Count, b_count: Count) {
   require a_count >= 1, b_count >= 1, a_count + b_count <= proved_count
-  require b.head >= 0.0, 0.0 <= gain <= 4e14
+  require b.head >= 0.0, 0.0 <= gain <= growth_limit
   require is_bounded_sum(a, squares_limit, a_count), is_bounded_sum(b, squares_limit, b_count)
 
   claim is_bounded_sum(a.grown_by(b.head + gain), squares_limit, a_count + b_count)
@@ -200,25 +201,28 @@ proof fn squares_add(a: Wide, b: Wide, gain: F64, a_count: Count, b_count: Count
 }
 
 internal proof fn signed_sums_add(a: Wide, b: Wide, gain: F64, a_count: Count, b_count: Count) {
-  require a_count >= 1, b_count >= 1, a_count + b_count <= proved_count, gain.abs() <= 2e31
+  require a_count >= 1,
+    b_count >= 1,
+    a_count + b_count <= proved_count,
+    gain.abs() <= signed_gain_limit
   require is_bounded_sum(a, signed_sum_limit, a_count), is_bounded_sum(b, signed_sum_limit, b_count)
 
   claim is_bounded_sum(a.plus(b.head + gain), signed_sum_limit, a_count + b_count)
   claim is_bounded_sum(a.plus(gain), signed_sum_limit, a_count + b_count)
 }
 
-// 1.1e28 is more than any bounded sum of squares.
+// With a unit of up to 1e140, a variance is at most all_squares_limit * 1e280, which just fits.
 proof fn scales_back(in_units: F64, unit: F64) {
   require unit > 0.0
 
-  claim if 0.0 <= in_units <= 1.1e28 and unit <= 1e140 {
+  claim if 0.0 <= in_units <= all_squares_limit and unit <= 1e140 {
     (in_units * unit).is_finite() and (in_units * unit * unit).is_finite()
   }
 
-  if 0.0 <= in_units <= 1.1e28 and unit <= 1e140 {
-    product_keeps_order(unit, 1e140, 1.1e28)
-    product_keeps_order(in_units * unit, 1.1e28 * 1e140, unit)
-    product_keeps_order(unit, 1e140, 1.1e28 * 1e140)
+  if 0.0 <= in_units <= all_squares_limit and unit <= 1e140 {
+    product_keeps_order(unit, 1e140, all_squares_limit)
+    product_keeps_order(in_units * unit, all_squares_limit * 1e140, unit)
+    product_keeps_order(unit, 1e140, all_squares_limit * 1e140)
   }
 }
 

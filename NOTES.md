@@ -1,7 +1,7 @@
 # Notes
 
 ## Open questions
-None.
+- **Is a shorter `FadingSummary.from_stand_in` worth one `stet accept` in some of your programs?** If its steps change at all, `stet check` fails with `old-bytes` in any program whose saved/ folder records a `FadingPairSummary`, even though every summary reads as before. Stet's copy of the type in that folder leaves out a claim that the comparison needs. The program compiles again after the `stet accept …:same` that the errors print. Your programs have to go on compiling, so for now the function keeps its steps.
 
 ## Rules that must always hold
 These hold of plain and fading summaries alike.

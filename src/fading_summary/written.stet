@@ -41,6 +41,8 @@ pub FadingSummary is StandIn {
 
   rejection = "must be a fading summary that some measurements could have"
 
+  // Names and comments here can change freely, but not the steps, or those of what it calls. A
+  // program that has saved a FadingPairSummary would then stop compiling, as NOTES.md explains.
   fn from_stand_in(take written: WrittenFading) -> FadingSummary? {
     WrittenFading {
       half_life,
@@ -58,12 +60,17 @@ pub FadingSummary is StandIn {
     } = written
 
     if not is_half_life(half_life) { return none }
+
+    // An empty summary has just one form. Missing gross cubes are filled in here as well as below,
+    // since `cubes_scale` needs a weight.
     if count == 0 {
       empty = FadingSummary { half_life }
       filled_in = WrittenFading { ..written, gross_cubes: gross_cubes else Vast {} }
       return if filled_in == empty.stand_in() { empty } else { none }
     }
 
+    // These are the type's claims, which have to hold before a FadingSummary can be built. The
+    // other limits are in `is_plausible`, since they need that summary's weight and mean.
     are_finite = latest.is_finite() and lowest.is_finite() and highest.is_finite()
     varies_with_range = if varied_at is some(time) {
       lowest < highest and time.is_finite() and time <= latest

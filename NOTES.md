@@ -13,7 +13,7 @@ These hold of plain and fading summaries alike.
 5. If a statistic has no answer, I'm told why, in words that are true, and never handed a NaN, an infinity or a made-up number. The reason is one of the three that my programs match on. The line has a height at every finite x if the slope is defined, and otherwise at none, for the slope's reason. A fading skewness is never only rounding, however my measurements are ordered, split, merged, written and read back. It's right to within 0.001 of its scale, or else `:too_large`, and is only withheld like that if its natural size is over a million times its scale, or it doesn't fit in an F64.
 6. A NaN or an infinity is refused, and leaves my summary as it was. That goes for a value, a time and the x of a height, whether or not there's a line.
 7. A summary never grows, and an update takes constant time, however long the stream.
-8. A summary of real measurements that I write reads back exactly. One that's outside README.md's limits is refused, and a fading one is never read as a plain one, nor the reverse. Those that earlier versions wrote, as JSON or bytes, stay readable and give the answers that they gave. They're taken at their word, even where rule 5 would withhold a skewness, as digits that they've lost can't be got back.
+8. A summary of real measurements that I write reads back exactly. One that's outside DETAILS.md's limits is refused, and a fading one is never read as a plain one, nor the reverse. Those that earlier versions wrote, as JSON or bytes, stay readable and give the answers that they gave. They're taken at their word, even where rule 5 would withhold a skewness, as digits that they've lost can't be got back.
 9. A half-life is finite and above zero. Fading summaries with different half-lives are never merged, even if one is empty.
 10. Asking for the line's height never changes my summary. In a fading one, the x that I ask about isn't a time, and fades nothing.
 

@@ -151,7 +151,7 @@ test "the mean, and the value that it's measured from, are in the range" {
   expect not is_read(Fields { ..middle, offset: zero, lowest: 1.0, highest: 0.0 })
 }
 
-test "the sums are read up to the limits that README.md gives, and no further" {
+test "the sums are read up to the limits that DETAILS.md gives, and no further" {
   expect is_read(Fields { ..four(), squares: each(zero, sum(2.0)), cubes: zero })
   expect not is_read(Fields {
     ..four(),

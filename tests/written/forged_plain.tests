@@ -96,7 +96,7 @@ test "a mean stays in the range even if one end is too small for the summary's u
   expect json.decode<Summary>(json.encode(forged)).mean() == sign * 1e-300
 }
 
-test "the sums are read up to the limits that README.md gives, and no further" {
+test "the sums are read up to the limits that DETAILS.md gives, and no further" {
   // The range is 1 wide, and so is the unit.
   four = fields_of(summarize([0.0, 0.0, 1.0, 1.0]))
   expect is_read(Fields { ..four, squares: each(0.25, 2.0) })

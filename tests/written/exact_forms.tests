@@ -9,7 +9,8 @@ import ../helpers/streams { zip }
 import ../helpers/summaries { fade_pairs, summarize, summarize_points }
 
 expect json.encode(summarize([1.0, 3.0]))
-  == `{"count":2,"lowest":1,"highest":3,"center":[1,0],"squares":0.5,"cubes":0,"tails":[0,0],"carry":0}`
+  == `{"count":2,"lowest":1,"highest":3,"center":[1,0],"squares":0.5,"cubes":0,`
+    + `"tails":[0,0],"carry":0}`
 
 const pairs_with_a_carry = Saved {
   text: `{"x":{"count":4,"lowest":0.1,"highest":2,"center":[0.7,5.551115123125783e-17],`
